@@ -1,0 +1,94 @@
+// Finds out where a path really leads, by asking the file system.
+import file_details
+import io
+import system
+import unix { Metadata, Process }
+
+// An absolute path with no links, `.` or `..` in it. Its last name needn't exist yet.
+//
+// It's exposed if another user could put a link in its way after we've looked, and before the tool
+// opens it.
+pub data RealPath { text: Text, is_exposed: Bool = false }
+
+pub data Unresolved { reason: Text }
+
+const max_links = 40  // Linux follows no more than this.
+const writable_by_others = 0o022
+const sticky = 0o1000
+
+// Resolves a relative path from the working folder.
+pub fn resolve(text: Str) -> RealPath {
+  inspect(follow(text)) catch io.Error(e) { fail Unresolved { reason: "{e.unquoted()}" } }
+}
+
+// Like realpath(3), but the last name may be missing, as that of a file to be created is.
+fn follow(text: Str) -> Text {
+  var path: Text = text
+  for _ in 0..=max_links {
+    if existing_path(path) is some(real) { return real }
+    (parent, name) = split_last(path)
+    folder = io.real_path(system.any_path(parent))
+    entry = join(folder, name)
+    if metadata(entry)?.kind is not some(:link) { return entry }
+
+    // Writing to a link that leads to nothing creates its target, so that's the path to judge.
+    target = system.decode_file_name(file_details.link_target(system.any_path(entry)))
+    path = if target.starts_with("/") { target } else { join(folder, target) }
+  }
+
+  fail Unresolved { reason: "{text} has too many links" }
+}
+
+fn existing_path(path: Str) -> Text? {
+  io.real_path(system.any_path(path)) catch io.Error { reason: :missing, .. } { return none }
+}
+
+fn split_last(path: Str) -> (Text, Text) {
+  var trimmed = path
+  while trimmed.strip_suffix("/") is some(shorter) { trimmed = shorter }
+  match trimmed.cut_last('/') {
+    (parent, some(name)) => ("{parent}/", name)
+    (name, none) => (".", name)
+  }
+}
+
+fn join(folder: Str, name: Str) -> Text { "{folder.trim_suffix("/")}/{name}" }
+
+fn metadata(path: Str) -> Metadata? { file_details.metadata(system.any_path(path), follow: false) }
+
+// Walks down from the root, so that each step that's found safe stays as it is while we look at
+// the next. A link that has been planted since `follow` is then either seen, or in an exposed
+// place.
+fn inspect(path: Str) -> RealPath {
+  changed = Unresolved { reason: "{path} changed while it was being checked" }
+  var walked = "/", entry = metadata("/"), is_exposed = false
+  for name in path.split('/') {
+    if name.is_empty() { continue }
+    folder = entry else fail changed
+    walked = join(walked, name)
+    entry = metadata(walked)
+    if name is "." | ".." or entry?.kind is some(:link) { fail changed }
+    if others_can_replace(folder, entry) { is_exposed = true }
+  }
+
+  if entry is some(last) {
+    if last.kind is :folder {
+      // A tool that's given a folder opens names inside it.
+      if others_can_replace(last, none) { is_exposed = true }
+    } else if last.links > 1 {
+      fail Unresolved { reason: "{path} has other hard links, which could be anywhere" }
+    }
+  }
+
+  RealPath { text: path, is_exposed }
+}
+
+// Whether anyone but root and this user decides what a name in the folder is. `entry` is what has
+// the name now. An ACL that lets someone write shows in the group's bits of the mode.
+fn others_can_replace(folder: Metadata, entry: Metadata?) -> Bool {
+  if not is_trusted(folder.user) { return true }
+  if (folder.mode & writable_by_others) == 0 { return false }
+  not ((folder.mode & sticky) != 0 and entry is some(existing) and is_trusted(existing.user))
+}
+
+fn is_trusted(user: Int) -> Bool { user == 0 or user == Process.user() }

@@ -1,0 +1,72 @@
+import system { FakeDisk }
+import unix { FakeProcess }
+
+with Fs, Disk, FileInfo, FileControl = FakeDisk.new(), Process = FakeProcess.new()
+
+const stranger = 4321
+
+// The working folder is /here.
+fn make_tree() {
+  io.make_folders("/srv/out/deep")
+  io.save("/srv/out/old.csv", "")
+  file_details.make_symlink("/srv/out/deep", "shortcut")
+}
+
+test "every spelling of a path resolves to the same one" {
+  make_tree()
+  folder = each("/srv/out", "//srv/./out/", "../srv/out", "/../srv/out/deep/..", "shortcut/..")
+  name = each("old.csv", "new.csv", "deep")
+  expect resolve("{folder}/{name}") == RealPath { text: "/srv/out/{name}" }
+}
+
+test "a new name may be bare, in the root, or end with a slash" {
+  expect resolve("new").text == "/here/new"
+  expect resolve("new//").text == "/here/new"
+  expect resolve("/new").text == "/new"
+  expect resolve("/").text == "/"
+}
+
+test "a link to nothing resolves to the file that writing would create" {
+  make_tree()
+  file_details.make_symlink("second", "/srv/out/first")
+  file_details.make_symlink("../stolen.csv", "/srv/out/second")
+  expect resolve("/srv/out/first").text == "/srv/stolen.csv"
+}
+
+test "a path that the system couldn't open doesn't resolve" {
+  make_tree()
+  file_details.make_symlink("loop", "loop")
+  path = each("loop", "missing/a", "missing/../a", "missing/..", "missing/.", "/srv/out/old.csv/a")
+  expect resolve(path) fails Unresolved { .. }
+}
+
+test "a file with a second hard link doesn't resolve" {
+  make_tree()
+  file_details.make_hard_link("/srv/out/old.csv", "twin")
+  expect resolve("twin") fails Unresolved {
+    reason: "/here/twin has other hard links, which could be anywhere",
+  }
+}
+
+test "a path is exposed by any folder on its way that others own or can write" {
+  make_tree()
+  folder = system.any_path(each("/srv", "/srv/out"))
+  match each(0..3) {
+    0 => file_details.chmod(folder, 0o775)
+    1 => file_details.chmod(folder, 0o757)
+    else => file_details.chown(folder, stranger, none)
+  }
+
+  expect resolve(each("/srv/out", "/srv/out/old.csv", "/srv/out/deep/new.csv")).is_exposed
+}
+
+test "a sticky folder protects only the names that are already ours" {
+  make_tree()
+  file_details.chmod("/srv/out", 0o1777)
+  expect not resolve("/srv/out/old.csv").is_exposed
+  expect not resolve("/srv/out/deep/new.csv").is_exposed
+  expect resolve("/srv/out/new.csv").is_exposed
+
+  file_details.chown("/srv/out/old.csv", stranger, none)
+  expect resolve("/srv/out/old.csv").is_exposed
+}
