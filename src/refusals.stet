@@ -7,6 +7,8 @@ pub table StandingClause | id: Str {
   ambiguous_option       | "ambiguous-option"
   extra_operand          | "extra-operand"
   bad_value              | "bad-value"
+  bad_path               | "bad-path"
+  conflicting_values     | "conflicting-values"
 }
 
 pub fn StandingClause.refusal(self, reason: Str) -> Refusal { Refusal { clause: @id, reason } }

@@ -1,0 +1,103 @@
+// A request with its spelling taken away. The policy judges this form, and the tool is given it.
+import system
+import time { Date }
+import ./options { Option, is_operand, scan }
+import ./real_paths { RealPath, Unresolved }
+import ./refusals { Refusal, StandingClause }
+
+pub type Value = flag | text(Text) | number(Int) | date(Date) | path(RealPath)
+
+// `name` is the option's own name, and never an alias.
+pub data Argument { name: Text, value: Value }
+
+// The arguments are in the order of the tool's description. Those of a repeated option stay in the
+// order they were given, which may matter to the tool.
+pub data Request { arguments: List<Argument> }
+
+pub fn parse(
+  description: [Option],
+  words: [Text],
+  resolve: fn(Str) -> RealPath fails Unresolved,
+) -> Request {
+  var arguments = List<Argument>()
+  for use in scan(description, words).sorted_by(each => each.option) {
+    option = description[use.option]
+    value = parse_value(option, use.text, resolve)
+    if not option.repeats and arguments.last() is some(previous) and previous.name == option.name {
+      if previous.value == value { continue }
+      fail StandingClause.conflicting_values.refusal("{option.name} has two different values")
+    }
+
+    arguments.push(Argument { name: option.name, value })
+  }
+
+  Request { arguments }
+}
+
+fn parse_value(option: Option, text: Str, resolve: fn(Str) -> RealPath fails Unresolved) -> Value {
+  // Many tools take an empty filter for no filter.
+  if option.kind is not :flag and text.is_empty() { fail bad_value(option, "can't be empty") }
+  if not is_exact_word(text) { fail bad_value(option, "isn't valid text") }
+
+  match option.kind {
+    :flag => :flag
+    :text => :text(text)
+    :number => :number(text.to_int() else fail bad_value(option, "needs a whole number"))
+    :date => :date(parse_date(text) else fail bad_value(option, "needs a date, as in 2026-03-31"))
+    :path => {
+      if text == "-" {
+        fail bad_value(option, "needs a path, and not a standard stream")
+      }
+
+      path = resolve(text) catch e {
+        fail StandingClause.bad_path.refusal("{option.name}: {e.reason}")
+      }
+
+      if not is_exact_word(path.text) { fail bad_value(option, "isn't valid text") }
+      :path(path)
+    }
+  }
+}
+
+fn bad_value(option: Option, problem: Str) -> Refusal {
+  StandingClause.bad_value.refusal("{option.name} {problem}")
+}
+
+// Whether a program that's given this text gets the same bytes that the log shows. It doesn't if
+// the text has a NUL, or a character that stands in for a byte that wasn't UTF-8.
+pub fn is_exact_word(text: Str) -> Bool {
+  not text.has(0) and system.raw_name_bytes(text) == text.bytes
+}
+
+// Reads 2026-03-31 or 20260331.
+fn parse_date(text: Str) -> Date? {
+  if text.size == 8 and text.parse_digits(10) is some(digits) {
+    return Date.of(Int(digits / 10_000), Int(digits / 100 % 100), Int(digits % 100))
+  }
+
+  Date.parse(text)
+}
+
+pub fn Value.spelling(self) -> Text {
+  match self {
+    :flag => ""
+    :text(text) => text
+    :number(number) => "{number}"
+    :date(date) => "{date}"
+    :path(path) => path.text
+  }
+}
+
+// A value is joined to its option, so that the tool can't take it for another option.
+fn Argument.word(self) -> Text {
+  if is_operand(@name) { return @value.spelling() }
+  separator = if @name.starts_with("--") and @value is not :flag { "=" } else { "" }
+  "{@name}{separator}{@value.spelling()}"
+}
+
+// The one way that this request is written for the tool.
+pub fn Request.words(self) -> List<Text> {
+  named = @arguments.filter(each => not is_operand(each.name)).map(each => each.word())
+  operands = @arguments.filter(each => is_operand(each.name)).map(each => each.word())
+  if operands.is_empty() { named } else { named + ["--"] + operands }
+}
