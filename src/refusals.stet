@@ -9,6 +9,7 @@ pub table StandingClause | id: Str {
   bad_value              | "bad-value"
   bad_path               | "bad-path"
   conflicting_values     | "conflicting-values"
+  not_approved           | "not-approved"
 }
 
 pub fn StandingClause.refusal(self, reason: Str) -> Refusal { Refusal { clause: @id, reason } }

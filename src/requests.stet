@@ -78,7 +78,12 @@ fn parse_date(text: Str) -> Date? {
   Date.parse(text)
 }
 
-pub fn Value.spelling(self) -> Text {
+pub fn Request.has(self, name: Str) -> Bool { @arguments.any(argument => argument.name == name) }
+
+// For messages.
+pub fn Argument.description(self) -> Text { "{@name} {@value.spelling()}" }
+
+fn Value.spelling(self) -> Text {
   match self {
     :flag => ""
     :text(text) => text

@@ -1,0 +1,132 @@
+// The clauses that reviewers write, and what each asks of a request.
+import format { Flat }
+import json { Json }
+import time { Date }
+import ./requests { Argument, Request, Value }
+
+pub data Clause is Json { id: Text, when: Condition? = none, rule: Flat<Rule> }
+
+// It's met if the option is given, and has this value if there is one.
+pub data Condition is Json { option: Text, equals: Text? = none }
+
+pub type Rule =
+  | allowed(Names)
+  | required(Names)
+  | forbidden(Names)
+  | one_of(Choices)
+  | numbers(Numbers)
+  | dates(Dates)
+  | folders(Folders)
+
+pub Rule is Json { tag = :member("rule") }
+
+pub data Names { options: List<Text> }
+pub data Choices { option: Text, values: List<Text> }
+pub data Numbers { option: Text, min: Int, max: Int }
+
+// `from` and `to` are the options that give a period's first and last days. They may be the same.
+pub data Dates { from: Text, to: Text, ranges: List<DateRange>, max_days: Int? = none }
+pub data DateRange { first: Date, last: Date }
+
+// With `shared`, the reviewers accept that other users can write in the folders.
+pub data Folders { option: Text, folders: List<Text>, shared: Bool = false }
+
+pub fn Clause.applies_to(self, request: Request) -> Bool {
+  condition = @when else return true
+  request.arguments.any(argument => condition.is_met_by(argument))
+}
+
+fn Condition.is_met_by(self, argument: Argument) -> Bool {
+  if argument.name != @option { return false }
+  wanted = @equals else return true
+  argument.value is :text(text) and text == wanted
+}
+
+// Whether this rule, if it holds, is an approval of the argument. There's no approving any date or
+// any path at all.
+pub fn Rule.covers(self, argument: Argument) -> Bool {
+  match self {
+    :allowed(rule) => rule.options.has(argument.name) and argument.value is not :date(_) | :path(_)
+    :required(_) | :forbidden(_) => false
+    :one_of(rule) => rule.option == argument.name
+    :numbers(rule) => rule.option == argument.name
+    :dates(rule) => rule.from == argument.name or rule.to == argument.name
+    :folders(rule) => rule.option == argument.name
+  }
+}
+
+// Says how the request breaks this rule, or returns none if it doesn't.
+pub fn Rule.objection(self, request: Request) -> Text? {
+  match self {
+    :allowed(_) => none
+    :required(rule) => "{try rule.options.first_where(name => not request.has(name))} is required"
+    :forbidden(rule) => "{try rule.options.first_where(name => request.has(name))} is forbidden"
+    :one_of(rule) => {
+      misfit = try first_misfit(request, rule.option, value => rule.accepts(value))
+      "{misfit.description()} isn't one of {rule.values.join(", ")}"
+    }
+    :numbers(rule) => {
+      misfit = try first_misfit(request, rule.option, value => rule.accepts(value))
+      "{misfit.description()} isn't from {rule.min} to {rule.max}"
+    }
+    :dates(rule) => rule.objection(request)
+    :folders(rule) => rule.objection(request)
+  }
+}
+
+fn first_misfit(request: Request, option: Str, fits: fn(Value) -> Bool) -> Argument? {
+  request.arguments.first_where(argument => argument.name == option and not fits(argument.value))
+}
+
+fn Choices.accepts(self, value: Value) -> Bool { value is :text(text) and @values.has(text) }
+fn Numbers.accepts(self, value: Value) -> Bool { value is :number(n) and @min <= n <= @max }
+
+fn Dates.objection(self, request: Request) -> Text? {
+  // Without one of its ends, the period would be whatever the tool chooses.
+  if not request.has(@from) { return "{@from} is required" }
+  if not request.has(@to) { return "{@to} is required" }
+
+  for start in request.arguments {
+    if start.name != @from { continue }
+    for end in request.arguments {
+      if end.name == @to and @period_objection(start.value, end.value) is some(objection) {
+        return objection
+      }
+    }
+  }
+
+  none
+}
+
+fn Dates.period_objection(self, start: Value, end: Value) -> Text? {
+  (:date(first), :date(last)) = (start, end) else return "{@from} and {@to} have to be dates"
+  if @from != @to and first > last { return "{first} to {last} ends before it begins" }
+  if not @ranges.any(range => range.first <= first and last <= range.last) {
+    return "{first} to {last} isn't within an approved range"
+  }
+
+  if @max_days is some(most) and last.day_number() - first.day_number() >= most {
+    return "{first} to {last} is longer than {most} days"
+  }
+
+  none
+}
+
+fn Folders.objection(self, request: Request) -> Text? {
+  outside = first_misfit(request, @option, value => value is :path(path) and @contain(path.text))
+  if outside is some(misfit) {
+    return "{misfit.description()} is outside the approved folders"
+  }
+
+  if @shared { return none }
+  exposed =
+    try first_misfit(request, @option, value => value is :path(path) and not path.is_exposed)
+  "{exposed.description()} is in a folder that other users can change"
+}
+
+pub fn Folders.contain(self, path: Str) -> Bool { @folders.any(folder => is_within(path, folder)) }
+
+// Both are real paths, so comparing their text is enough.
+fn is_within(path: Str, folder: Str) -> Bool {
+  path.starts_with(folder) and (path.size == folder.size or path[folder.size] == '/')
+}
