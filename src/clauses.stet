@@ -2,6 +2,7 @@
 import format { Flat }
 import json { Json }
 import time { Date }
+import ./meaning
 import ./requests { Argument, Request, Value }
 
 pub data Clause is Json { id: Text, when: Condition? = none, rule: Flat<Rule> }
@@ -32,6 +33,8 @@ pub data DateRange { first: Date, last: Date }
 pub data Folders { option: Text, folders: List<Text>, shared: Bool = false }
 
 pub fn Clause.applies_to(self, request: Request) -> Bool {
+  claim result == meaning.is_in_force(self, request)
+
   condition = @when else return true
   request.arguments.any(argument => condition.is_met_by(argument))
 }
@@ -45,6 +48,8 @@ fn Condition.is_met_by(self, argument: Argument) -> Bool {
 // Whether this rule, if it holds, is an approval of the argument. There's no approving any date or
 // any path at all.
 pub fn Rule.covers(self, argument: Argument) -> Bool {
+  claim result == meaning.approves(self, argument)
+
   match self {
     :allowed(rule) => rule.options.has(argument.name) and argument.value is not :date(_) | :path(_)
     :required(_) | :forbidden(_) => false
@@ -57,6 +62,8 @@ pub fn Rule.covers(self, argument: Argument) -> Bool {
 
 // Says how the request breaks this rule, or returns none if it doesn't.
 pub fn Rule.objection(self, request: Request) -> Text? {
+  claim (result is none) == meaning.holds(self, request.arguments)
+
   match self {
     :allowed(_) => none
     :required(rule) => "{try rule.options.first_where(name => not request.has(name))} is required"
@@ -82,6 +89,8 @@ fn Choices.accepts(self, value: Value) -> Bool { value is :text(text) and @value
 fn Numbers.accepts(self, value: Value) -> Bool { value is :number(n) and @min <= n <= @max }
 
 fn Dates.objection(self, request: Request) -> Text? {
+  claim (result is none) == meaning.periods_fit(self, request.arguments)
+
   // Without one of its ends, the period would be whatever the tool chooses.
   if not request.has(@from) { return "{@from} is required" }
   if not request.has(@to) { return "{@to} is required" }

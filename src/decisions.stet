@@ -1,0 +1,35 @@
+// Decides whether a policy's clauses permit a request.
+import ./clauses { Clause }
+import ./meaning { is_approved, is_broken, is_listed, is_permitted }
+import ./refusals { Refusal, StandingClause }
+import ./requests { Request }
+
+// Returns why the request is refused, or none if it's permitted. Of several broken clauses, it
+// names the first in the policy.
+pub fn find_refusal(policy: [Clause], request: Request) -> Refusal? {
+  claim (result is none) == is_permitted(policy, request)
+
+  // A refusal names a clause that really is broken.
+  claim if result is some(refusal) {
+    (any clause in policy { clause.id == refusal.clause and is_broken(clause, request) })
+      or (refusal.clause == "not-approved"
+        and any argument in request.arguments { not is_approved(argument, policy, request) })
+  }
+
+  // However the clauses are combined, no path or date gets through that the reviewers didn't list.
+  claim if result is none {
+    every argument in request.arguments { is_listed(argument.value, policy) }
+  }
+
+  for clause in policy {
+    if clause.applies_to(request) and clause.rule.value.objection(request) is some(reason) {
+      return Refusal { clause: clause.id, reason }
+    }
+  }
+
+  unapproved = try request.arguments.first_where(argument => {
+    not policy.any(clause => clause.rule.value.covers(argument) and clause.applies_to(request))
+  })
+
+  StandingClause.not_approved.refusal("no clause approves {unapproved.name} in this request")
+}
