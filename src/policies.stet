@@ -1,0 +1,147 @@
+// A policy file. It's read strictly, since a misspelled name could turn a clause off unnoticed.
+import json { Json }
+import time
+import ./clauses { Clause }
+import ./options { Kind, Option, is_operand }
+import ./refusals { StandingClause }
+import ./requests { is_exact_word }
+
+pub data Policy is Json {
+  command: CommandWords,  // the program, and any arguments that it always gets first
+  working_folder: AbsolutePath = "/",
+  environment: Map<Text, Word> = Map(),
+  umask: Umask = "077",
+  time_limit_seconds: time.Seconds,
+  log: AbsolutePath,
+  options: List<Option>,
+  clauses: List<Clause>,
+}
+
+pub type Word = Text where is_exact_word(it), "can't be passed to a program"
+pub type AbsolutePath = Text where it.starts_with("/"), "must be an absolute path"
+
+pub type CommandWords = List<Word>
+  where it.first() is some(program) and program.starts_with("/"), "must begin with an absolute path"
+
+pub type Umask = Text
+  where it.size == 3 and it.parse_digits(8) is not none, "must be three octal digits"
+
+pub data InvalidPolicy { reason: Text }
+
+pub fn parse(source: [u8]) -> Policy {
+  policy = json.decode_strict<Policy>(source) catch e { fail InvalidPolicy { reason: "{e}" } }
+  insist(policy.time_limit_seconds > 0s, "time_limit_seconds must be above 0")
+  for name, _ in policy.environment {
+    insist(name != "" and not name.has('=') and is_exact_word(name), "{name} can't name a variable")
+  }
+
+  check_options(policy.options)
+  var ids = Set.of(StandingClause.all.map(standing => "{standing.id}"))
+  for clause in policy.clauses {
+    insist(not clause.id.is_blank(), "a clause has no id")
+    insist(not ids.has(clause.id), "the clause id {clause.id} is already taken")
+    ids.add(clause.id)
+    policy.check_clause(clause) catch e {
+      fail InvalidPolicy { reason: "clause {clause.id}: {e.reason}" }
+    }
+  }
+
+  policy
+}
+
+pub fn Policy.umask_bits(self) -> Int { Int(@umask.parse_digits(8) else panic("a Umask is octal")) }
+
+fn insist(holds: Bool, reason: Str) {
+  if not holds { fail InvalidPolicy { reason } }
+}
+
+fn check_options(described: [Option]) {
+  var names = Set<Text>(), has_repeating_operand = false
+  for option in described {
+    if is_operand(option.name) {
+      insist(option.aliases.is_empty(), "the operand {option.name} can't have aliases")
+      insist(option.kind is not :flag, "the operand {option.name} can't be a flag")
+      insist(not has_repeating_operand, "only the last operand can repeat")
+      has_repeating_operand = option.repeats
+    }
+
+    insist(
+      is_option_name(option.name) or is_operand_name(option.name),
+      "{option.name} isn't a name like -x, --word or WORD",
+    )
+    for alias in option.aliases {
+      insist(is_option_name(alias), "{alias} isn't an alias like -x or --word")
+    }
+
+    for name in option.aliases + [option.name] {
+      insist(not names.has(name), "{name} is described twice")
+      names.add(name)
+    }
+  }
+}
+
+fn is_option_name(name: Str) -> Bool {
+  match name.bytes {
+    ['-', '-', _, ..] => not name.has('=') and is_exact_word(name)
+    ['-', letter] => letter.is_letter() or letter.is_digit()
+    else => false
+  }
+}
+
+fn is_operand_name(name: Str) -> Bool { name.get(0) is some('A'..='Z') }
+
+fn Policy.check_clause(self, clause: Clause) {
+  if clause.when is some(condition) {
+    @check_name(condition.option)
+    if condition.equals is some(value) {
+      insist(
+        @lists_choice(condition.option, value),
+        "no one_of clause lists {value} for {condition.option}",
+      )
+    }
+  }
+
+  match clause.rule.value {
+    :allowed(rule) | :required(rule) | :forbidden(rule) => for name in rule.options {
+      @check_name(name)
+    }
+    :one_of(rule) => @check_name(rule.option, :text)
+    :numbers(rule) => {
+      @check_name(rule.option, :number)
+      insist(rule.min <= rule.max, "min is above max")
+    }
+    :dates(rule) => {
+      @check_name(rule.from, :date)
+      @check_name(rule.to, :date)
+      insist(rule.ranges.all(range => range.first <= range.last), "a range ends before it begins")
+      if rule.max_days is some(days) { insist(days > 0, "max_days must be above 0") }
+    }
+    :folders(rule) => {
+      @check_name(rule.option, :path)
+      for folder in rule.folders {
+        insist(is_plain_path(folder), "{folder} must be a plain absolute path, as in /srv/exports")
+      }
+    }
+  }
+}
+
+fn Policy.check_name(self, name: Str, kind: Kind? = none) {
+  option = @options.first_where(each => each.name == name)
+    else fail InvalidPolicy { reason: "no option has the name {name}" }
+  if kind is some(needed) {
+    insist(option.kind == needed, "{name} isn't of the kind {needed.name}")
+  }
+}
+
+fn Policy.lists_choice(self, option: Str, value: Text) -> Bool {
+  @clauses.any(clause => {
+    clause.rule.value is :one_of(rule) and rule.option == option and rule.values.has(value)
+  })
+}
+
+// An approved folder is compared as it's written. If we resolved it, whoever could replace it with
+// a link would choose what's approved.
+fn is_plain_path(path: Str) -> Bool {
+  names = path.strip_prefix("/") else return false
+  names.split('/').all(name => name is not "" | "." | "..")
+}

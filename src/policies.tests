@@ -1,0 +1,50 @@
+const example: [u8] = embed "../examples/export.json"
+
+test "the example is a policy" {
+  policy = parse(example)
+  expect policy.time_limit_seconds == 10m and policy.clauses.size == 8
+  expect policy.working_folder == "/" and policy.umask_bits() == 0o077
+}
+
+test "a mistake in a policy is reported" {
+  (right, wrong, message) = each(
+    (`"max_days"`, `"max_day"`, "max_day"),
+    (`"when"`, `"if"`, "line 24: the name at column 17 isn't allowed here"),
+    (`"min": 1`, `"min": 1, "min": 0`, "min"),
+    (`"allowed"`, `"alowed"`, "rule"),
+    ("/opt/bank/export", "export", "must begin with an absolute path"),
+    ("/var/log", "log", "must be an absolute path"),
+    ("UTC", `\u0000`, "can't be passed to a program"),
+    ("TZ", "T=Z", "T=Z can't name a variable"),
+    ("600", "0", "time_limit_seconds must be above 0"),
+    ("600", `600, "umask": "088"`, "must be three octal digits"),
+    (`"-t"`, `"-f"`, "-f is described twice"),
+    (`"-t"`, `"-to"`, "-to isn't an alias"),
+    ("--run-hook", "run-hook", "run-hook isn't a name"),
+    (`"--run-hook",`, `"A", "kind": "text", "repeats": true}, {"name": "B",`, "only the last"),
+    (`"2b"`, `"2a"`, "the clause id 2a is already taken"),
+    (`"2b"`, `"bad-path"`, "the clause id bad-path is already taken"),
+    (`["--output"]`, `["-o"]`, "clause 2a: no option has the name -o"),
+    (`"option": "--customer-names"`, `"option": "--names"`, "clause 6: no option has the name"),
+    (`"to": "--to"`, `"to": "--limit"`, "clause 1: --limit isn't of the kind date"),
+    (`"equals": "json"`, `"equals": "JSON"`, "clause 7: no one_of clause lists JSON"),
+    ("2026-12-31", "2025-12-31", "clause 1: a range ends before it begins"),
+    ("100000", "0", "clause 4: min is above max"),
+    ("/srv/exports", "/srv/exports/", "must be a plain absolute path"),
+    ("/srv/exports", "/srv/../etc", "must be a plain absolute path"),
+  )
+  reason = {
+    _ = parse(example.replace(right, wrong))
+    ""
+  } catch e {
+    e.reason
+  }
+
+  expect reason.contains(message)
+}
+
+test "a damaged policy doesn't panic" (position: u16, byte: u8) {
+  var source = copy example
+  source[Int(position) % source.size] = byte
+  _ = parse(source) catch _ { return }
+}
