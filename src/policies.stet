@@ -28,6 +28,10 @@ pub type Umask = Text
 
 pub data InvalidPolicy { reason: Text }
 
+pub InvalidPolicy is Shown {
+  fn text(self) -> Text { "invalid policy: {@reason}" }
+}
+
 pub fn parse(source: [u8]) -> Policy {
   policy = json.decode_strict<Policy>(source) catch e { fail InvalidPolicy { reason: "{e}" } }
   insist(policy.time_limit_seconds > 0s, "time_limit_seconds must be above 0")
