@@ -33,6 +33,17 @@ pub type Ending =
   | interrupted  // the wrapper was told to stop
   | start_failed(Text)
 
+pub fn Ending.description(self) -> Text {
+  match self {
+    :exited(code) => "exited with {code}"
+    :killed(signal) => "was killed by signal {signal}"
+    :left_processes(code) => "exited with {code}, and left processes that were killed"
+    :timed_out => "timed out"
+    :interrupted => "was interrupted"
+    :start_failed(reason) => "failed to start ({reason})"
+  }
+}
+
 // The record is on the disk when this returns.
 pub fn append(log: Path, record: Record) {
   claim if succeeds { io.Appender.sync returned _ }

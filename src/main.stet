@@ -1,30 +1,41 @@
 import cli
+import codec
 import io
+import sha256
 import system
+import unix { Process }
+import ./audit { Ended, Ending, Launch, Refused, Submission }
 import ./decisions
 import ./display
 import ./policies { Policy }
 import ./real_paths
 import ./refusals { Refusal }
 import ./requests
+import ./supervisor
 
 // Runs a tool only with the arguments that a reviewed policy approves.
 type Action =
+  // run the tool if the policy permits, and log the decision and the ending
+  | run(policy: cli.File, arguments: cli.Rest)
   // print the command that would run, or the refusal
   | check(policy: cli.File, arguments: cli.Rest)
 
 Action is cli.Cli
 
 // These follow timeout(1) and env(1), to keep clear of the tool's own exit codes.
+const exit_timed_out: u8 = 124
 const exit_failed: u8 = 125
 const exit_refused: u8 = 126
+const exit_start_failed: u8 = 127
 
 fn main() -> u8 {
+  system.private_file_modes()
   action = cli.read<Action>("approved") catch e {
     return if cli.report(e) == 0 { 0 } else { exit_failed }
   }
 
   match action {
+    :run(policy, arguments) => run_request(policy.path(), arguments.texts())
     :check(policy, arguments) => check_request(policy.path(), arguments.texts())
   } catch e {
     report(exit_failed, "{e}")
@@ -43,6 +54,50 @@ fn check_request(policy_path: Path, words: [Text]) -> u8 {
   command = approved_command(policy, words) catch refusal { return report_refusal(refusal) }
   Console.print(display.command_line(command))
   0
+}
+
+fn run_request(policy_path: Path, words: [Text]) -> u8 {
+  source = io.read(policy_path)
+  policy = policies.parse(source)
+  request = Submission {
+    user: Process.identity().real_user,
+    sudo_user: Env.get("SUDO_UID")?.to_int(),
+    words,
+    policy: io.real_path(policy_path),
+    policy_sha256: codec.hex(sha256.sha256(source)),
+  }
+
+  command = approved_command(policy, words) catch refusal {
+    refused = Refused { time: Clock.now(), request, clause: refusal.clause, reason: refusal.reason }
+    audit.append(policy.log_path(), :refusal(refused))
+    return report_refusal(refusal)
+  }
+
+  launch(policy, Launch { time: Clock.now(), id: audit.new_run_id(), request, command })
+}
+
+fn launch(policy: Policy, record: Launch) -> u8 {
+  log = policy.log_path()
+  audit.append(log, :launch(record))
+  ending = supervisor.run(policy, record.command)
+    else return report(exit_failed, "the tool wasn't seen to end, so its launch stays unfinished")
+  audit.append(log, :ending(Ended { time: Clock.now(), id: record.id, ending })) catch e {
+    return report(exit_failed, "the tool {ending.description()}, but that wasn't logged: {e}")
+  }
+
+  report_ending(ending)
+}
+
+fn report_ending(ending: Ending) -> u8 {
+  exit_code = match ending {
+    :exited(code) => return u8(code)
+    :killed(signal) => u8(128 + signal)
+    :timed_out => exit_timed_out
+    :left_processes(_) | :interrupted => exit_failed
+    :start_failed(_) => exit_start_failed
+  }
+
+  report(exit_code, "the tool {ending.description()}")
 }
 
 fn report_refusal(refusal: Refusal) -> u8 {

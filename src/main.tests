@@ -1,6 +1,10 @@
 // These tests run the real main on a simulated machine.
+import exec { Script }
 import file_details
-import server/scenarios { CommandResult, main_host, run_command, write_file }
+import json
+import server/scenarios {
+  CommandResult, main_host, read_file, run_command, set_disk_fault, write_file,
+}
 
 const example: [u8] = embed "../examples/export.json"
 const march = "-f 2026-03-01 -t 2026-03-31"
@@ -65,5 +69,57 @@ test "the wrapper's own failures exit with 125" with scenarios {
     expect run_command("check missing").exit_code == 125
     expect run_command("check").exit_code == 125
     expect run_command("--help").exit_code == 0
+  })
+}
+
+const tool = "/opt/bank/export"
+const run_march = "run policy -f 2026-03-01 -t 2026-03-31 -o inward/march.csv"
+const log_file = "/var/log/approved/export.jsonl"
+
+// The log's whole records.
+fn logged() -> List<audit.Record> {
+  (read_file(log_file) else "").lines().filter_map(line => json.try_decode<audit.Record>(line))
+}
+
+test "a permitted request is logged, run and logged again" with scenarios {
+  with_machine(() => {
+    Exec.register(tool, Script { code: 3 })
+    expect run_command("SUDO_UID=1007 {run_march}") == CommandResult { exit_code: 3 }
+    expect Exec.calls.map(call => call.join(" ")) == [march_command]
+
+    [:launch(launched), :ending(ended)] = logged() else panic("expected a launch and an ending")
+    expect launched.command == Exec.calls[0]
+    expect launched.request.words.join(" ") == "{march} -o inward/march.csv"
+    expect launched.request.sudo_user == 1007 and launched.request.policy == "/here/policy"
+    expect ended.id == launched.id and ended.ending == :exited(3)
+  })
+}
+
+test "a refused request is logged and isn't run, and a check is neither" with scenarios {
+  with_machine(() => {
+    expect run_command(run_march.replace("run", "check")).exit_code == 0
+    expect run_command("{run_march} -c").exit_code == 126
+    expect logged() is [:refusal(Refused { clause: "6", reason: "--encrypt is required", .. })]
+    expect Exec.calls.is_empty()
+  })
+}
+
+test "a launch that can't be logged doesn't happen" with scenarios {
+  with_machine(() => {
+    set_disk_fault(each(:full, :error))
+    expect run_command(run_march).exit_code == 125
+    expect Exec.calls.is_empty()
+  })
+}
+
+test "the tool is stopped at the time limit, and not before" with scenarios {
+  with_machine(() => {
+    Exec.register_once(tool, Script { steps: [:sleep(599s)] })
+    expect run_command(run_march) == CommandResult {}
+
+    Exec.register(tool, Script { steps: [:sleep(601s)], ignores_signals: each(false, true) })
+    expect run_command(run_march)
+      == CommandResult { exit_code: 124, stderr: "approved: the tool timed out\n" }
+    expect logged().last() is some(:ending(Ended { ending: :timed_out, .. }))
   })
 }

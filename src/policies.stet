@@ -1,5 +1,6 @@
 // A policy file. It's read strictly, since a misspelled name could turn a clause off unnoticed.
 import json { Json }
+import system
 import time
 import ./clauses { Clause }
 import ./options { Kind, Option, is_operand }
@@ -52,6 +53,8 @@ pub fn parse(source: [u8]) -> Policy {
 
   policy
 }
+
+pub fn Policy.log_path(self) -> Path { system.any_path(@log) }
 
 pub fn Policy.umask_bits(self) -> Int { Int(@umask.parse_digits(8) else panic("a Umask is octal")) }
 

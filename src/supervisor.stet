@@ -1,0 +1,55 @@
+// Runs an approved command, and sees it to its end.
+import exec
+import system
+import tasks
+import unix { ProcessControl }
+import ./audit { Ending }
+import ./policies { Policy }
+
+// The time between SIGTERM and SIGKILL.
+const grace = 2s
+
+// Returns none if the tool wasn't seen to end, as when it's stuck in the kernel and can't be
+// killed.
+pub fn run(policy: Policy, command: [Text]) -> Ending? {
+  _ = ProcessControl.umask(policy.umask_bits())
+  match exec.start(exec.any_program(command[0], command[1..]), start_options(policy)) {
+    :started(child) => wait(child, policy.time_limit_seconds)
+    :not_runnable => :start_failed("it isn't a program")
+    :failed(reason) => :start_failed("{reason}")
+  }
+}
+
+fn start_options(policy: Policy) -> exec.Start {
+  // `*` leaves out the two that follow it.
+  var settings: List<exec.EnvVar> = [
+    exec.unset("*"),
+    exec.unset("PATH"),
+    exec.unset("STET_TREAT_AS_PRIVATE"),
+  ]
+  for name, value in policy.environment {
+    settings.push(exec.any_env(system.any_setting(name), value))
+  }
+
+  exec.Start {
+    input: :discard,  // Input would be a part of the request that no clause had seen.
+    output: :inherit,
+    error: :inherit,
+    folder: system.any_path(policy.working_folder),
+    settings,
+    group: :tree(0s),  // This catches even the descendants that leave its process group.
+  }
+}
+
+fn wait(child: exec.Child, time_limit: Duration) -> Ending? {
+  left_processes = tasks.limit_waits(time_limit, () => exec.wait_and_kill_leftovers(child)) else {
+    ending: Ending = if tasks.is_canceled() { :interrupted } else { :timed_out }
+    return if exec.stop(child, :term, grace) is :exited(_) | :killed(_) { ending } else { none }
+  }
+
+  match as_cleanup(() => exec.wait_for_end(child)) {
+    :exited(code) => if left_processes { :left_processes(code) } else { :exited(code) }
+    :killed(signal) => :killed(signal)
+    :gone | :timed_out => none
+  }
+}
