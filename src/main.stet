@@ -2,7 +2,9 @@ import cli
 import codec
 import io
 import sha256
+import sockets
 import system
+import tasks
 import unix { Process }
 import ./audit { Ended, Ending, Launch, Refused, Submission }
 import ./decisions
@@ -27,6 +29,8 @@ const exit_timed_out: u8 = 124
 const exit_failed: u8 = 125
 const exit_refused: u8 = 126
 const exit_start_failed: u8 = 127
+
+const shutdown_time = 30s
 
 fn main() -> u8 {
   system.private_file_modes()
@@ -73,7 +77,19 @@ fn run_request(policy_path: Path, words: [Text]) -> u8 {
     return report_refusal(refusal)
   }
 
-  launch(policy, Launch { time: Clock.now(), id: audit.new_run_id(), request, command })
+  record = Launch { time: Clock.now(), id: audit.new_run_id(), request, command }
+  handling_signals(() => launch(policy, record))
+}
+
+// A request to stop cancels the work, which still has time to stop the tool and log that. Ctrl-Z is
+// ignored, since the tool would run on with nobody to enforce its time limit.
+fn handling_signals<E>(work: fn() -> u8 fails E) -> u8 {
+  (exit_code, received) = sockets.receive_signals([:tstp], _ => {
+    sockets.until_signal([:int, :term, :hup, :quit], shutdown_time, work)
+  })
+
+  if received is some(signal) { Signals.exit_with_signal(signal) }
+  exit_code
 }
 
 fn launch(policy: Policy, record: Launch) -> u8 {
@@ -81,7 +97,8 @@ fn launch(policy: Policy, record: Launch) -> u8 {
   audit.append(log, :launch(record))
   ending = supervisor.run(policy, record.command)
     else return report(exit_failed, "the tool wasn't seen to end, so its launch stays unfinished")
-  audit.append(log, :ending(Ended { time: Clock.now(), id: record.id, ending })) catch e {
+  ended = Ended { time: Clock.now(), id: record.id, ending }
+  tasks.uncanceled(forever, () => audit.append(log, :ending(ended))) catch e {
     return report(exit_failed, "the tool {ending.description()}, but that wasn't logged: {e}")
   }
 

@@ -1,0 +1,60 @@
+"""What the scripts here share. Each runs the built program in an empty folder of its own."""
+import json
+import os
+import subprocess
+import time
+from pathlib import Path
+
+PROGRAM = os.environ["PROGRAM"]
+HERE = Path.cwd().resolve()
+LOG = HERE / "log"
+
+
+def write_policy(script, **fields):
+    """Writes a policy whose tool is this shell script."""
+    policy = {
+        "command": ["/bin/sh", "-c", script, "tool"],
+        "working_folder": str(HERE),
+        "environment": {"PATH": "/usr/bin:/bin"},
+        "time_limit_seconds": 60,
+        "log": str(LOG),
+        "options": [],
+        "clauses": [],
+    }
+    Path("policy").write_text(json.dumps(policy | fields))
+
+
+def approved(*words, **options):
+    return subprocess.run([PROGRAM, *words], capture_output=True, text=True, timeout=60, **options)
+
+
+def start(*words, **options):
+    return subprocess.Popen([PROGRAM, *words], stderr=subprocess.DEVNULL, **options)
+
+
+def records():
+    return [json.loads(line) for line in LOG.read_bytes().splitlines()]
+
+
+def expect(actual, expected):
+    assert actual == expected, f"expected {expected!r:.500}, but got {actual!r:.500}"
+
+
+def wait_until(condition):
+    deadline = time.monotonic() + 20
+    while not condition():
+        assert time.monotonic() < deadline, "waited too long"
+        time.sleep(0.01)
+
+
+def take_pid():
+    """Waits for the tool to write a process id to the file pid."""
+    file = Path("pid")
+    wait_until(lambda: file.exists() and file.read_text().endswith("\n"))
+    pid = int(file.read_text())
+    file.unlink()
+    return pid
+
+
+def is_gone(pid):
+    return not Path(f"/proc/{pid}").exists()

@@ -1,0 +1,68 @@
+#!/usr/bin/env python3
+"""What a real tool is given, and each way that it can end."""
+import os
+import signal
+from harness import *
+
+# The tool gets nothing from its caller.
+hostile = os.environ | {"BASH_ENV": "x", "TZ": "x", "STET_TREAT_AS_PRIVATE": "10.0.0.0/8"}
+write_policy("", command=["/usr/bin/env"], environment={"MODE": "a b"}, working_folder="/")
+expect(approved("run", "policy", env=hostile).stdout, "MODE=a b\n")
+expect(LOG.stat().st_mode & 0o777, 0o600)
+
+write_policy("pwd; umask; cat; ls /proc/$$/fd", working_folder="/usr", umask="027")
+with open("policy") as extra:
+    result = approved("run", "policy", input="smuggled", umask=0, pass_fds=[extra.fileno()])
+expect(result.stdout.split(), ["/usr", "0027", "0", "1", "2"])
+
+
+def expect_ending(exit_code, ending):
+    expect(approved("run", "policy").returncode, exit_code)
+    launch, end = records()[-2:]
+    expect((end["id"], end["ending"]), (launch["id"], ending))
+
+
+write_policy("exit 7")
+expect_ending(7, {"exited": 7})
+write_policy("kill -USR1 $$")
+expect_ending(138, {"killed": 10})
+write_policy("", command=["/no/such/tool"])
+expect_ending(127, {"start_failed": "no such file or folder"})
+
+# A descendant can't get away by ignoring SIGTERM in a session of its own.
+ESCAPE = "trap '' TERM; setsid sleep 50 & echo $! > pid"
+write_policy(ESCAPE + "; wait", time_limit_seconds=2)
+expect_ending(124, "timed_out")
+assert is_gone(take_pid())
+write_policy(ESCAPE)
+expect_ending(125, {"left_processes": 0})
+assert is_gone(take_pid())
+
+# A signal to the wrapper stops the tool, and that's logged.
+SLEEP = "echo $$ > pid; exec sleep 50"
+write_policy(SLEEP)
+for number in [signal.SIGINT, signal.SIGTERM, signal.SIGHUP]:
+    wrapper = start("run", "policy", preexec_fn=lambda: signal.signal(number, signal.SIG_DFL))
+    tool = take_pid()
+    wrapper.send_signal(number)
+    expect(wrapper.wait(20), -number)
+    expect(records()[-1]["ending"], "interrupted")
+    assert is_gone(tool)
+
+# The tool doesn't outlive a wrapper that's killed.
+wrapper = start("run", "policy")
+tool = take_pid()
+wrapper.kill()
+wrapper.wait()
+wait_until(lambda: is_gone(tool))
+expect(records()[-1]["event"], "launch")
+
+# Ctrl-Z doesn't suspend the time limit.
+write_policy(SLEEP, time_limit_seconds=2)
+wrapper = start("run", "policy", preexec_fn=os.setpgrp)
+take_pid()
+wrapper.send_signal(signal.SIGTSTP)
+try:
+    expect(wrapper.wait(20), 124)
+finally:
+    wrapper.kill()
