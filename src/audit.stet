@@ -1,6 +1,7 @@
 // The log, which has one JSON record on each line. Any number of runs may add to it at once.
 import io
 import json { Json }
+import system
 
 // It ties an ending to its launch. It's 15 hex digits, so that it also fits a file offset.
 pub type RunId = Text where it.size == 15 and it.parse_digits(16) is not none
@@ -57,3 +58,52 @@ pub fn append(log: Path, record: Record) {
 }
 
 pub fn new_run_id() -> RunId { Random.below(1 << 60).hex(15) }
+
+// A run counts as running for as long as the returned file is open. It locks the byte of the log
+// whose offset is its id, and the kernel drops that lock however the run dies.
+pub fn mark_running(log: Path, id: RunId) -> io.File {
+  file = io.open_to_write(log)
+  if not try_lock(file, id, :exclusive) { fail file.error(:busy) }
+  file
+}
+
+pub fn is_running(log: io.File, id: RunId) -> Bool {
+  if not try_lock(log, id, :shared) { return true }
+  _ = try_lock(log, id, :unlock)  // Each lock that's kept makes the next one slower.
+  false
+}
+
+fn try_lock(log: io.File, id: RunId, mode: system.Lock) -> Bool {
+  offset = id.parse_digits(16) else panic("a RunId is hex")
+  match Disk.lock(log.handle, Int(offset), 1, mode) {
+    :done => true
+    :failed(:busy) => false
+    :failed(reason) => fail log.error(reason)
+  }
+}
+
+// Passes on every line, and leaves the log locked, so that no run can end before the caller has
+// asked `is_running`. Most of it is read before taking the lock, so as not to hold up those runs.
+pub fn read_and_lock(log: io.File, handle: fn([u8])) {
+  log.lock(shared: true)
+  settled = log.size()
+  log.unlock()
+
+  var line = List<u8>()
+  log.read_with(max_bytes: settled, piece => split_lines(edit line, piece, handle))
+  log.lock(shared: true)
+  log.read_with(at: settled, piece => split_lines(edit line, piece, handle))
+  if not line.is_empty() { handle(line) }
+}
+
+fn split_lines(edit line: List<u8>, piece: [u8], handle: fn([u8])) {
+  var rest = piece
+  while rest.cut('\n') is (end, some(after)) {
+    line.extend(end)
+    handle(line)
+    line.clear()
+    rest = after
+  }
+
+  line.extend(rest)
+}

@@ -4,7 +4,7 @@ const plain = ascii_set_where(c => c.is_letter() or c.is_digit() or "-_=/.,:+@%"
 
 pub fn command_line(words: [Text]) -> Text { words.map(word => quote(word)).join(" ") }
 
-fn quote(word: Str) -> Text {
+pub fn quote(word: Str) -> Text {
   if not word.is_empty() and word.bytes.all(byte => plain.has(byte)) { return word }
   var quoted = "\""
   for c in word.chars {

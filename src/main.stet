@@ -9,6 +9,7 @@ import unix { Process }
 import ./audit { Ended, Ending, Launch, Refused, Submission }
 import ./decisions
 import ./display
+import ./history
 import ./policies { Policy }
 import ./real_paths
 import ./refusals { Refusal }
@@ -21,6 +22,8 @@ type Action =
   | run(policy: cli.File, arguments: cli.Rest)
   // print the command that would run, or the refusal
   | check(policy: cli.File, arguments: cli.Rest)
+  // list a log's refusals, and each launch with its ending
+  | log(file: cli.File)
 
 Action is cli.Cli
 
@@ -41,6 +44,7 @@ fn main() -> u8 {
   match action {
     :run(policy, arguments) => run_request(policy.path(), arguments.texts())
     :check(policy, arguments) => check_request(policy.path(), arguments.texts())
+    :log(file) => show_log(file.path())
   } catch e {
     report(exit_failed, "{e}")
   }
@@ -94,6 +98,7 @@ fn handling_signals<E>(work: fn() -> u8 fails E) -> u8 {
 
 fn launch(policy: Policy, record: Launch) -> u8 {
   log = policy.log_path()
+  _mark = audit.mark_running(log, record.id)
   audit.append(log, :launch(record))
   ending = supervisor.run(policy, record.command)
     else return report(exit_failed, "the tool wasn't seen to end, so its launch stays unfinished")
@@ -103,6 +108,12 @@ fn launch(policy: Policy, record: Launch) -> u8 {
   }
 
   report_ending(ending)
+}
+
+fn show_log(path: Path) -> u8 {
+  found = history.load(path)
+  for entry in found.entries { Console.print(entry.line()) }
+  if found.entries.any(entry => entry.needs_attention()) { 1 } else { 0 }
 }
 
 fn report_ending(ending: Ending) -> u8 {

@@ -3,7 +3,7 @@ import exec { Script }
 import file_details
 import json
 import server/scenarios {
-  CommandResult, main_host, read_file, run_command, set_disk_fault, write_file,
+  CommandResult, main_host, read_file, run_command, set_disk_fault, start_command, wait, write_file,
 }
 
 const example: [u8] = embed "../examples/export.json"
@@ -121,5 +121,20 @@ test "the tool is stopped at the time limit, and not before" with scenarios {
     expect run_command(run_march)
       == CommandResult { exit_code: 124, stderr: "approved: the tool timed out\n" }
     expect logged().last() is some(:ending(Ended { ending: :timed_out, .. }))
+  })
+}
+
+test "the log tells a run that's going on from one that was killed" with scenarios {
+  with_machine(() => {
+    Exec.register(tool, Script { steps: [:sleep(1m)] })
+    wrapper = start_command(run_march)
+    wait(1s)
+    during = run_command("log {log_file}")
+    expect during.exit_code == 0 and during.stdout.ends_with(" is running: {march_command}\n")
+
+    wrapper.signal(:kill)
+    wait(1s)
+    after = run_command("log {log_file}")
+    expect after.exit_code == 1 and after.stdout.ends_with(" is UNFINISHED: {march_command}\n")
   })
 }

@@ -52,10 +52,11 @@ for number in [signal.SIGINT, signal.SIGTERM, signal.SIGHUP]:
 # The tool doesn't outlive a wrapper that's killed.
 wrapper = start("run", "policy")
 tool = take_pid()
+assert " is running: " in approved("log", LOG).stdout.splitlines()[-1]
 wrapper.kill()
 wrapper.wait()
 wait_until(lambda: is_gone(tool))
-expect(records()[-1]["event"], "launch")
+assert " is UNFINISHED: " in approved("log", LOG).stdout.splitlines()[-1]
 
 # Ctrl-Z doesn't suspend the time limit.
 write_policy(SLEEP, time_limit_seconds=2)
