@@ -1,5 +1,6 @@
 import cli
 import codec
+import exec
 import io
 import sha256
 import sockets
@@ -10,11 +11,28 @@ import ./audit { Ended, Ending, Launch, Refused, Submission }
 import ./decisions
 import ./display
 import ./history
+import ./meaning
 import ./policies { Policy }
 import ./real_paths
 import ./refusals { Refusal }
 import ./requests
 import ./supervisor
+
+// A tool is started only by supervisor.run, and at most once.
+claim never uses programs except [supervisor.run]
+claim before supervisor.run(_, _) { not supervisor.run called }
+
+// What runs is what the policy approved.
+claim before supervisor.run(policy, command) {
+  any approved_command(judged_by, _) returned approved {
+    identical(judged_by, policy) and approved == command
+  }
+}
+
+// What runs is exactly what has been recorded.
+claim before supervisor.run(_, command) {
+  any audit.append(_, record) returned _ { record is :launch(logged) and logged.command == command }
+}
 
 // Runs a tool only with the arguments that a reviewed policy approves.
 type Action =
@@ -52,6 +70,12 @@ fn main() -> u8 {
 
 // Returns the program and the arguments that a request comes to, or fails with a Refusal.
 fn approved_command(policy: Policy, words: [Text]) -> List<Text> {
+  claim if succeeds {
+    any decisions.find_refusal(_, judged) returned _ {
+      meaning.is_permitted(policy.clauses, judged) and result == policy.command + judged.words()
+    }
+  }
+
   request = requests.parse(policy.options, words, real_paths.resolve)
   if decisions.find_refusal(policy.clauses, request) is some(refusal) { fail refusal }
   policy.command + request.words()

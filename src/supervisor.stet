@@ -12,6 +12,15 @@ const grace = 2s
 // Returns none if the tool wasn't seen to end, as when it's stuck in the kernel and can't be
 // killed.
 pub fn run(policy: Policy, command: [Text]) -> Ending? {
+  claim exec.start.calls.size <= 1
+
+  // A Command that has been rejected has no words, and doesn't start.
+  claim before exec.start(started, _) {
+    exec.argv_of(started).is_empty()
+      or (exec.argv_of(started).size == command.size
+        and every at, word in command { exec.argv_of(started)[at] == word.bytes })
+  }
+
   _ = ProcessControl.umask(policy.umask_bits())
   match exec.start(exec.any_program(command[0], command[1..]), start_options(policy)) {
     :started(child) => wait(child, policy.time_limit_seconds)
