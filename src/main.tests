@@ -2,8 +2,10 @@
 import exec { Script }
 import file_details
 import json
+import tasks
 import server/scenarios {
-  CommandResult, main_host, read_file, run_command, set_disk_fault, start_command, wait, write_file,
+  CommandResult, main_host, power_loss, read_file, run_command, set_disk_fault, start_command, wait,
+  write_file,
 }
 
 const example: [u8] = embed "../examples/export.json"
@@ -136,5 +138,50 @@ test "the log tells a run that's going on from one that was killed" with scenari
     wait(1s)
     after = run_command("log {log_file}")
     expect after.exit_code == 1 and after.stdout.ends_with(" is UNFINISHED: {march_command}\n")
+  })
+}
+
+fn run_as(number: Int) -> CommandResult { run_command("{run_march} -n {number}") }
+
+test "runs at the same time each get their own ending" with scenarios {
+  with_machine(() => {
+    for number in 1..=3 {
+      Exec.register(tool, Script { code: number }, ["--limit={number}"])
+    }
+
+    write_file(log_file, "")  // The reader may come first.
+    codes = simulate(only: [], () => tasks.map_index(4, number => {
+      // A reader never takes one of them for unfinished.
+      if number == 0 { run_command("log {log_file}").exit_code } else { run_as(number).exit_code }
+    }))
+
+    expect codes == [0, 1, 2, 3]
+
+    shown = run_command("log {log_file}").stdout
+    expect shown.lines().size == 3
+    for number in 1..=3 {
+      expect shown.lines()
+        .any(line => line.contains("exited with {number}") and line.ends_with("--limit={number}"))
+    }
+  })
+}
+
+test "whatever fails, all that ran is in the log, and so is each ending that was reported"
+    with scenarios {
+  with_machine(() => {
+    Exec.register(tool, Script { steps: [:sleep(1s)] })
+    results = simulate(() => tasks.map_index(2, index => run_as(index + 1)))
+    power_loss()
+
+    var launched = List<List<Text>>(), successes = 0
+    for record in logged() {
+      if record is :launch(launch) { launched.push(launch.command) }
+      if record is :ending(Ended { ending: :exited(0), .. }) { successes += 1 }
+    }
+
+    expect Exec.calls.all(call => launched.has(call))
+    expect results.count(result => result.exit_code == 0) <= successes <= Exec.calls.size
+    shown = run_command("log {log_file}").stdout
+    expect shown.count(" run ") == launched.size and not shown.contains("NO LAUNCH")
   })
 }
