@@ -82,7 +82,7 @@ fn approved_command(policy: Policy, words: [Text]) -> List<Text> {
 }
 
 fn check_request(policy_path: Path, words: [Text]) -> u8 {
-  policy = policies.parse(io.read(policy_path))
+  policy = policies.load(io.read(policy_path), io.real_path(policy_path))
   command = approved_command(policy, words) catch refusal { return report_refusal(refusal) }
   Console.print(display.command_line(command))
   0
@@ -90,12 +90,13 @@ fn check_request(policy_path: Path, words: [Text]) -> u8 {
 
 fn run_request(policy_path: Path, words: [Text]) -> u8 {
   source = io.read(policy_path)
-  policy = policies.parse(source)
+  real_path = io.real_path(policy_path)
+  policy = policies.load(source, real_path)
   request = Submission {
     user: Process.identity().real_user,
     sudo_user: Env.get("SUDO_UID")?.to_int(),
     words,
-    policy: io.real_path(policy_path),
+    policy: real_path,
     policy_sha256: codec.hex(sha256.sha256(source)),
   }
 

@@ -74,6 +74,21 @@ test "the wrapper's own failures exit with 125" with scenarios {
   })
 }
 
+test "a policy can't approve the folder of itself, its log or its tool" with scenarios {
+  (path, source, file) = each(
+    ("/srv/exports/policy", copy example, "/srv/exports/policy"),
+    ("policy", example.replace("/var/log/approved", "/here/inward"), "/here/inward/export.jsonl"),
+    ("policy", example.replace("/opt", "/srv/exports"), "/srv/exports/bank/export"),
+  )
+  with_machine(() => {
+    write_file(path, source)
+    expect run_command("run {path}") == CommandResult {
+      exit_code: 125,
+      stderr: "approved: invalid policy: clause 2b approves the folder of {file}\n",
+    }
+  })
+}
+
 const tool = "/opt/bank/export"
 const run_march = "run policy -f 2026-03-01 -t 2026-03-31 -o inward/march.csv"
 const log_file = "/var/log/approved/export.jsonl"

@@ -1,9 +1,11 @@
 // A policy file. It's read strictly, since a misspelled name could turn a clause off unnoticed.
+import io
 import json { Json }
 import system
 import time
 import ./clauses { Clause }
 import ./options { Kind, Option, is_operand }
+import ./real_paths
 import ./refusals { StandingClause }
 import ./requests { is_exact_word }
 
@@ -33,7 +35,27 @@ pub InvalidPolicy is Shown {
   fn text(self) -> Text { "invalid policy: {@reason}" }
 }
 
-pub fn parse(source: [u8]) -> Policy {
+// Reads the policy that was found at `path`. It mustn't approve a folder that holds the policy, the
+// log or the tool, or a request could have the tool write over them.
+pub fn load(source: [u8], path: Text) -> Policy {
+  policy = parse(source)
+  var own_files: List<Text> = [path, policy.log]
+  own_files.extend(policy.command.filter(word => word.starts_with("/")))
+  for file in own_files {
+    real = real_paths.follow(file) catch io.Error { reason: :missing | :denied, .. } { file }
+    for clause in policy.clauses {
+      :folders(rule) = clause.rule.value else continue
+      insist(
+        not rule.contain(file) and not rule.contain(real),
+        "clause {clause.id} approves the folder of {file}",
+      )
+    }
+  }
+
+  policy
+}
+
+fn parse(source: [u8]) -> Policy {
   policy = json.decode_strict<Policy>(source) catch e { fail InvalidPolicy { reason: "{e}" } }
   insist(policy.time_limit_seconds > 0s, "time_limit_seconds must be above 0")
   for name, _ in policy.environment {

@@ -22,7 +22,7 @@ pub fn resolve(text: Str) -> RealPath {
 }
 
 // Like realpath(3), but the last name may be missing, as that of a file to be created is.
-fn follow(text: Str) -> Text {
+pub fn follow(text: Str) -> Text {
   var path: Text = text
   for _ in 0..=max_links {
     if existing_path(path) is some(real) { return real }
