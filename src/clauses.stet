@@ -95,21 +95,55 @@ fn Dates.objection(self, request: Request) -> Text? {
   if not request.has(@from) { return "{@from} is required" }
   if not request.has(@to) { return "{@to} is required" }
 
-  for start in request.arguments {
-    if start.name != @from { continue }
-    for end in request.arguments {
-      if end.name == @to and @period_objection(start.value, end.value) is some(objection) {
-        return objection
-      }
-    }
+  (some(starts), some(ends)) = (extremes(request, @from), extremes(request, @to))
+    else return "{@from} and {@to} have to be dates"
+  if @from != @to and starts.last > ends.first {
+    return "{starts.last} to {ends.first} ends before it begins"
   }
 
-  none
+  @period_objection(starts.first, ends.last)
 }
 
-fn Dates.period_objection(self, start: Value, end: Value) -> Text? {
-  (:date(first), :date(last)) = (start, end) else return "{@from} and {@to} have to be dates"
-  if @from != @to and first > last { return "{first} to {last} ends before it begins" }
+// An option's earliest and latest dates, or none if it has no value or one that isn't a date.
+fn extremes(request: Request, option: Str) -> DateRange? {
+  spec given = request.arguments
+  claim (result is not none)
+    == (request.has(option)
+      and every each in given { each.name != option or each.value is :date(_) })
+  claim if result is some(range) { are_extremes(range, given, option) }
+
+  var found: DateRange? = none
+  for at, argument in request.arguments {
+    invariant if found is some(range) {
+      are_extremes(range, given[..at], option)
+    } else {
+      every each in given[..at] { each.name != option }
+    }
+
+    if argument.name != option { continue }
+    :date(day) = argument.value else return none
+    so_far = found else DateRange { first: day, last: day }
+    found = DateRange { first: min(so_far.first, day), last: max(so_far.last, day) }
+  }
+
+  found
+}
+
+spec fn are_extremes(range: DateRange, given: [Argument], option: Str) -> Bool {
+  (any each in given {
+    each.name == option and each.value is :date(day) and day == range.first
+  })
+    and (any each in given {
+      each.name == option and each.value is :date(day) and day == range.last
+    })
+    and every each in given {
+      each.name != option or (each.value is :date(day) and range.first <= day <= range.last)
+    }
+}
+
+fn Dates.period_objection(self, first: Date, last: Date) -> Text? {
+  claim (result is none) == meaning.span_fits(self, first, last)
+
   if not @ranges.any(range => range.first <= first and last <= range.last) {
     return "{first} to {last} isn't within an approved range"
   }

@@ -71,16 +71,18 @@ pub spec fn periods_fit(dates: Dates, given: [Argument]) -> Bool {
   is_given(dates.from, given) and is_given(dates.to, given) and every start in given {
     every end in given {
       if start.name == dates.from and end.name == dates.to {
-        start.value is :date(first) and end.value is :date(last) and period_fits(dates, first, last)
+        start.value is :date(first)
+          and end.value is :date(last)
+          and (first <= last or dates.from == dates.to)
+          and span_fits(dates, first, last)
       }
     }
   }
 }
 
-pub spec fn period_fits(dates: Dates, first: Date, last: Date) -> Bool {
+pub spec fn span_fits(dates: Dates, first: Date, last: Date) -> Bool {
   days = last.day_number() - first.day_number() + 1
-  (first <= last or dates.from == dates.to)
-    and (any range in dates.ranges { range.first <= first and last <= range.last })
+  (any range in dates.ranges { range.first <= first and last <= range.last })
     and days <= (dates.max_days else days)
 }
 

@@ -58,3 +58,21 @@ def take_pid():
 
 def is_gone(pid):
     return not Path(f"/proc/{pid}").exists()
+
+
+# A tool that prints the arguments that it was given.
+ECHO = r'for word; do printf "%s\0" "$word"; done'
+
+
+def executed(*words):
+    """Returns the arguments that ECHO got for a request, or None if it was refused."""
+    LOG.unlink(missing_ok=True)
+    result = approved("run", "policy", *words)
+    if result.returncode == 126:
+        expect((result.stdout, [record["event"] for record in records()]), ("", ["refusal"]))
+        return None
+
+    expect(result.returncode, 0)
+    arguments = result.stdout.split("\0")[:-1]
+    expect(records()[0]["command"], ["/bin/sh", "-c", ECHO, "tool"] + arguments)
+    return arguments
