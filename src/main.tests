@@ -141,6 +141,14 @@ test "the tool is stopped at the time limit, and not before" with scenarios {
   })
 }
 
+test "a start that may have happened isn't logged as a failure" with scenarios {
+  with_machine(() => {
+    Exec.spawn.answer_next(each(:timed_out, :malformed))
+    expect run_command(run_march).exit_code == 125
+    expect logged() is [:launch(_)]
+  })
+}
+
 test "the log tells a run that's going on from one that was killed" with scenarios {
   with_machine(() => {
     Exec.register(tool, Script { steps: [:sleep(1m)] })

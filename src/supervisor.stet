@@ -25,6 +25,9 @@ pub fn run(policy: Policy, command: [Text]) -> Ending? {
   match exec.start(exec.any_program(command[0], command[1..]), start_options(policy)) {
     :started(child) => wait(child, policy.time_limit_seconds)
     :not_runnable => :start_failed("it isn't a program")
+    :failed(:canceled) => :interrupted
+    // It may have run for a moment, so we can't log that it didn't.
+    :failed(:busy | :other) => none
     :failed(reason) => :start_failed("{reason}")
   }
 }
