@@ -6,6 +6,8 @@
   that fixes the policy's path.
 - **How does the tool read its options?** We assume that it follows `getopt_long`, and that the
   order of different options means nothing to it.
+- **May requesters write in the approved folders?** We assume not, since they could then redirect a
+  path after it's checked. Such a path is refused unless its clause says `"shared": true`.
 
 ## Rules that must always hold
 1. Nothing runs unless the reviewers approved every argument, and no clause is broken.
@@ -15,3 +17,27 @@
 5. What runs is exactly what was written to the log beforehand. If it can't be logged, it doesn't run.
 6. The log shows every launch with its own ending, or else marks it unfinished.
 7. The tool gets the policy's environment and not mine, and is stopped at the time limit.
+
+## Other rules
+- A refusal that no written clause causes names a standing one: `unknown-option`, `ambiguous-option`,
+  `extra-operand`, `bad-value`, `bad-path`, `conflicting-values` or `not-approved`.
+- A mistake in reading a request is reported first, then the first broken clause, then `not-approved`.
+- The tool gets `--name=value` or `-xvalue` for each option, in the order of the description, and then
+  `--` and the operands, if there are any. An option either always takes a value or never does.
+- An option that `repeats` keeps its values in order. Any other counts once if it's repeated with the
+  same value, and is refused if the values differ.
+- A date is 2026-03-31 or 20260331, and a number is a whole one in decimal. Ranges include their ends.
+- All the dates that one `dates` clause judges have to be in the same range.
+- A value is refused if it's empty or isn't UTF-8, and so is `-` for a path.
+- A relative path starts from the requester's folder. Only its last name may be missing. A link to
+  nothing is judged by its target, and a file with a second hard link is refused.
+- If a path is a folder, what's inside it isn't examined.
+- A policy is invalid if an approved folder holds the policy, the log or a file named in `command`.
+- The tool's input is empty. It shares the wrapper's output and error streams, and inherits its
+  resource limits and some of the signals that it was started ignoring.
+- At the time limit, or if the wrapper gets SIGINT, SIGTERM, SIGHUP or SIGQUIT, the tool gets SIGTERM,
+  and SIGKILL 2 seconds later. Ctrl-Z is ignored, but a wrapper that's suspended in another way can't
+  enforce the limit until it resumes.
+- What the tool leaves running is killed. That's logged, and the wrapper exits with 125.
+- A launch with no ending is shown as running while its wrapper lives, and as unfinished afterward.
+- A new log is private to the wrapper's user. A `check`, or a run with an invalid policy, isn't logged.
