@@ -113,13 +113,7 @@ fn extremes(request: Request, option: Str) -> DateRange? {
   claim if result is some(range) { are_extremes(range, given, option) }
 
   var found: DateRange? = none
-  for at, argument in request.arguments {
-    invariant if found is some(range) {
-      are_extremes(range, given[..at], option)
-    } else {
-      every each in given[..at] { each.name != option }
-    }
-
+  for argument in request.arguments {
     if argument.name != option { continue }
     :date(day) = argument.value else return none
     so_far = found else DateRange { first: day, last: day }
