@@ -2,7 +2,9 @@
 import exec { Script }
 import file_details
 import json
+import system { Disks, FakeDisk }
 import tasks
+import unix { FakeProcess }
 import server/scenarios {
   CommandResult, main_host, power_loss, read_file, run_command, set_disk_fault, start_command, wait,
   write_file,
@@ -94,8 +96,8 @@ const run_march = "run policy -f 2026-03-01 -t 2026-03-31 -o inward/march.csv"
 const log_file = "/var/log/approved/export.jsonl"
 
 // The log's whole records.
-fn logged() -> List<audit.Record> {
-  (read_file(log_file) else "").lines().filter_map(line => json.try_decode<audit.Record>(line))
+fn logged(log: Str = log_file) -> List<audit.Record> {
+  (read_file(log) else "").lines().filter_map(line => json.try_decode<audit.Record>(line))
 }
 
 test "a permitted request is logged, run and logged again" with scenarios {
@@ -121,11 +123,70 @@ test "a refused request is logged and isn't run, and a check is neither" with sc
   })
 }
 
+// A policy's hash covers its bytes as they are, and not just what they mean.
+const tiny_policy =
+  `{"command": ["/tool"], "time_limit_seconds": 9, "log": "/log", "options": [], "clauses": []} `
+
+const tiny_policy_sha256 = "6055b00161d5deef8e10985189af1f64a07a4b21db5c826494008d9210a96166"
+
+test "a record says who asked for what, under which policy, and when" with scenarios {
+  scenarios.run(main, autostart: false, files: [("/reviewed", tiny_policy)], () => {
+    main_host().run_function(() => file_details.make_symlink("/reviewed", "policy"))
+    Exec.register("/tool", Script { steps: [:sleep(5s)] })
+    began = Clock.now()
+    expect run_command("SUDO_UID=1007 run policy").exit_code == 0
+    expect run_command("run policy -x y").exit_code == 126
+
+    [:launch(launched), :ending(ended), :refusal(refused)] =
+      logged("/log") else panic("expected a launch, an ending and a refusal")
+    request = Submission {
+      user: 0,
+      words: [],
+      policy: "/reviewed",
+      policy_sha256: tiny_policy_sha256,
+    }
+
+    expect launched.request == Submission { ..request, sudo_user: 1007 }
+    expect refused.request == Submission { ..request, words: ["-x", "y"] }
+    expect began <= launched.time < began + 1s
+    expect launched.time + 5s <= ended.time <= refused.time <= Clock.now()
+
+    expect run_command("log /log").stdout.lines() == [
+      "{launched.time} user 0 (sudo from 1007) run {launched.id} exited with 0 at {ended.time}: /tool",
+      "{refused.time} user 0 refused by clause unknown-option: -x y",
+    ]
+  })
+}
+
+// A simulated machine has only root.
+test "a record names the user who ran the wrapper"
+    with Fs, Disk, Disks, FileInfo, FileControl = FakeDisk.new(),
+      Process, ProcessControl = FakeProcess.new() {
+  Process.own_user = each(0, 1001)
+  io.save("policy", tiny_policy.replace("/log", "/here/log"))
+  expect run_request("policy", ["-x"]) == 126
+  :refusal(refused) = json.decode<audit.Record>(io.read("log")) else panic("expected a refusal")
+  expect refused.request.user == Process.own_user
+}
+
 test "a launch that can't be logged doesn't happen" with scenarios {
   with_machine(() => {
     set_disk_fault(each(:full, :error))
     expect run_command(run_march).exit_code == 125
     expect Exec.calls.is_empty()
+  })
+}
+
+test "a refusal or an ending that can't be logged is a failure" with scenarios {
+  with_machine(() => {
+    Exec.register(tool, Script { steps: [:sleep(2s)] })
+    wrapper = start_command(run_march)
+    wait(1s)
+    set_disk_fault(each(:full, :error))
+    expect wrapper.wait_for_exit(1m) == 125
+    expect wrapper.stderr().starts_with("approved: the tool exited with 0, but that wasn't logged")
+    expect run_command("{run_march} -c").exit_code == 125
+    expect logged() is [:launch(_)]
   })
 }
 
