@@ -47,7 +47,15 @@ pub fn Ending.description(self) -> Text {
 
 // The record is on the disk when this returns.
 pub fn append(log: Path, record: Record) {
-  claim if succeeds { io.Appender.sync returned _ }
+  // It adds one line that reads as the record to that file, perhaps after a newline, and syncs it.
+  claim if succeeds {
+    any io.Appender.sync(turn) returned _ {
+      turn.file.name == log.display() and is_line_of(record, turn.added)
+    }
+  }
+
+  // Nothing that's already in the log is cut off or written over.
+  claim never uses files except [files.read, io.open_appender, io.Appender.add, io.Appender.sync]
 
   var turn = io.open_appender(log)
 
@@ -55,6 +63,12 @@ pub fn append(log: Path, record: Record) {
   is_torn = turn.size > 0 and turn.file.read_exact(turn.size - 1, 1) is not some(['\n'])
   turn.add("{if is_torn { "\n" } else { "" }}{json.encode(record)}\n")
   turn.sync()
+}
+
+spec fn is_line_of(record: Record, added: [u8]) -> Bool {
+  added.last() == '\n'
+    and (json.spells(added[..added.size - 1], record)
+      or (added.size > 1 and added[0] == '\n' and json.spells(added[1..added.size - 1], record)))
 }
 
 pub fn new_run_id() -> RunId { Random.below(1 << 60).hex(15) }

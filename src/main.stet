@@ -34,6 +34,39 @@ claim before supervisor.run(_, command) {
   any audit.append(_, record) returned _ { record is :launch(logged) and logged.command == command }
 }
 
+// A run logs one refusal, or one launch and then at most one ending. That has the launch's id, and
+// says what became of the launch's command.
+claim before audit.append(_, record) {
+  match record {
+    :refusal(_) | :launch(_) => audit.append never called
+    :ending(ended) => audit.append.calls.size == 1 and any audit.append(_, first) returned _ {
+      first is :launch(launched)
+        and launched.id == ended.id
+        and any supervisor.run(_, command) returned ending {
+          command == launched.command and ending == ended.ending
+        }
+    }
+  }
+}
+
+// A record's time is the clock's. For an ending, that's read after the tool has ended.
+claim before audit.append(_, record) {
+  match record {
+    :refusal(refused) => Clock.now returned refused.time
+    :launch(launched) => Clock.now returned launched.time
+    :ending(ended) => after supervisor.run returned _ { Clock.now returned ended.time }
+  }
+}
+
+// Only a run writes to the log, and its policy and request are those on the command line.
+claim never uses audit.append except [run_request]
+
+claim before run_request(policy_path, words) {
+  any cli.read<Action>(_, _, _, _, _) returned :run(policy, arguments) {
+    policy_path == policy.path() and words == arguments.texts()
+  }
+}
+
 // Runs a tool only with the arguments that a reviewed policy approves.
 type Action =
   // run the tool if the policy permits, and log the decision and the ending
@@ -89,6 +122,42 @@ fn check_request(policy_path: Path, words: [Text]) -> u8 {
 }
 
 fn run_request(policy_path: Path, words: [Text]) -> u8 {
+  // One policy is read, from the file that was named. It judges the words, and says where to log.
+  claim policies.load.calls.size <= 1
+  claim before policies.load(source, real_path) {
+    (any io.read(path, _) returned contents { path == policy_path and contents == source })
+      and any io.real_path(path) returned real { path == policy_path and real == real_path }
+  }
+
+  claim before approved_command(policy, judged) {
+    judged == words and any policies.load returned loaded { identical(loaded, policy) }
+  }
+
+  claim before audit.append(log, _) {
+    any policies.load returned policy { log == policy.log_path() }
+  }
+
+  // A record says who asked for what, and under which policy.
+  claim before audit.append(_, record) {
+    match record {
+      :launch(launched) => is_this_submission(launched.request, words)
+      :refusal(refused) => is_this_submission(refused.request, words)
+      :ending(_) => true
+    }
+  }
+
+  // A refusal is logged with its clause and reason, or else the wrapper fails. No other is logged.
+  claim if succeeds {
+    after approved_command failed refusal {
+      result == 126 and any audit.append(_, record) returned _ { is_record_of(refusal, record) }
+    }
+  }
+
+  claim before audit.append(_, record) {
+    record is not :refusal(_)
+      or any approved_command failed refusal { is_record_of(refusal, record) }
+  }
+
   source = io.read(policy_path)
   real_path = io.real_path(policy_path)
   policy = policies.load(source, real_path)
@@ -110,6 +179,23 @@ fn run_request(policy_path: Path, words: [Text]) -> u8 {
   handling_signals(() => launch(policy, record))
 }
 
+spec fn is_this_submission(request: Submission, words: [Text]) -> Bool {
+  request.words == words
+    and (any Process.identity returned identity { request.user == identity.real_user })
+    and (any Env.get(name) returned value {
+      name == "SUDO_UID" and request.sudo_user == value?.to_int()
+    })
+    and any policies.load(source, path) returned _ {
+      request.policy == path and request.policy_sha256 == codec.hex(sha256.sha256(source))
+    }
+}
+
+spec fn is_record_of(refusal: Refusal, record: audit.Record) -> Bool {
+  record is :refusal(refused)
+    and refused.clause == refusal.clause
+    and refused.reason == refusal.reason
+}
+
 // A request to stop cancels the work, which still has time to stop the tool and log that. Ctrl-Z is
 // ignored, since the tool would run on with nobody to enforce its time limit.
 fn handling_signals<E>(work: fn() -> u8 fails E) -> u8 {
@@ -122,6 +208,11 @@ fn handling_signals<E>(work: fn() -> u8 fails E) -> u8 {
 }
 
 fn launch(policy: Policy, record: Launch) -> u8 {
+  // Unless the wrapper reports a failure of its own, the ending is in the log.
+  claim if succeeds and result != 125 {
+    any audit.append(_, logged) returned _ { logged is :ending(_) }
+  }
+
   log = policy.log_path()
   _mark = audit.mark_running(log, record.id)
   audit.append(log, :launch(record))
