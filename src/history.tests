@@ -1,3 +1,5 @@
+import io
+import system { FakeDisk }
 import ./audit { Launch }
 
 type RunNumber = Int where 0 <= it <= 2
@@ -33,6 +35,23 @@ test "each kind of entry has a line of its own" {
     "NO LAUNCH for run 000000000000000, which exited with 4 at {time}",
   ]
   expect entries.map(entry => entry.needs_attention()) == [false, true, true, true]
+}
+
+test "an ending is paired once, and with the latest launch that has its id" {
+  entries = history_of([:launch(1), :launch(1), :ending(1), :ending(1)]).entries
+  expect entries is [
+    :launch(Run { state: :unfinished, .. }),
+    :launch(Run { state: :ended(Ended { ending: :exited(2), .. }), .. }),
+    :stray_ending(Ended { ending: :exited(3), .. }),
+  ]
+}
+
+test "a log is read whole, with long lines and a last one that lacks its newline"
+    with Fs, Disk, FileInfo, FileControl = FakeDisk.new() {
+  padding = " ".repeat(each(0, 200_000))
+  io.save("log", "{Step.launch(1).line(0)}{padding}\n\n{padding}{Step.ending(1).line(7)}")
+  expect load("log").entries
+    is [:launch(Run { state: :ended(Ended { ending: :exited(7), .. }), .. }), :damaged(2)]
 }
 
 test "every launch is shown with its own ending, or as unfinished" (steps: List<Step>) {

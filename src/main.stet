@@ -227,9 +227,25 @@ fn launch(policy: Policy, record: Launch) -> u8 {
 }
 
 fn show_log(path: Path) -> u8 {
+  // Every entry is printed, and an unfinished launch shows in the exit code.
+  claim if succeeds {
+    any history.load(loaded) returned found {
+      loaded == path and print_entries(found.entries) called and every entry in found.entries {
+        if entry is :launch(run) and run.state is :unfinished { result == 1 }
+      }
+    }
+  }
+
   found = history.load(path)
-  for entry in found.entries { Console.print(entry.line()) }
+  print_entries(found.entries)
   if found.entries.any(entry => entry.needs_attention()) { 1 } else { 0 }
+}
+
+fn print_entries(entries: [history.Entry]) {
+  claim Console.print.calls.size == entries.size
+  claim before Console.print(line) { entries.get(Console.print.calls.size)?.line() == line }
+
+  for entry in entries { Console.print(entry.line()) }
 }
 
 fn report_ending(ending: Ending) -> u8 {
