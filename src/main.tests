@@ -4,7 +4,7 @@ import file_details
 import json
 import system { Disks, FakeDisk }
 import tasks
-import unix { FakeProcess }
+import unix { FakeProcess, SignalKind }
 import server/scenarios {
   CommandResult, main_host, power_loss, read_file, run_command, set_disk_fault, start_command, wait,
   write_file,
@@ -199,6 +199,44 @@ test "the tool is stopped at the time limit, and not before" with scenarios {
     expect run_command(run_march)
       == CommandResult { exit_code: 124, stderr: "approved: the tool timed out\n" }
     expect logged().last() is some(:ending(Ended { ending: :timed_out, .. }))
+  })
+}
+
+test "a tool that's stopped gets SIGTERM, and SIGKILL 2 seconds later" with scenarios {
+  (signal, ending) = each<(SignalKind?, Ending)>(
+    (none, :timed_out),
+    (:int, :interrupted),
+    (:term, :interrupted),
+    (:hup, :interrupted),
+    (:quit, :interrupted),
+  )
+  with_machine(() => {
+    Exec.register(tool, Script { steps: [:sleep(1h)], ignores_signals: true })
+    wrapper = start_command(run_march)
+    wait(599.9s)
+    expect Exec.signals.is_empty()
+
+    if signal is some(sent) { wrapper.signal(sent) } else { wait(0.1s) }
+    wait(1.9s)
+    expect Exec.signals == [:term, :cont]  // SIGCONT lets a suspended tool act on it.
+    expect logged() is [:launch(_)]
+
+    wait(0.2s)
+    expect Exec.signals == [:term, :cont, :kill]
+    expect logged() is [:launch(_), :ending(ended)] and ended.ending == ending
+    expect wrapper.exit_code() == (signal.map(sent => Int(sent.exit_code())) else 124)
+  })
+}
+
+test "a tool that can't start is logged as that" with scenarios {
+  with_machine(() => {
+    Exec.register(tool, Script { runnable: false })
+    expect run_command(run_march) == CommandResult {
+      exit_code: 127,
+      stderr: "approved: the tool failed to start (it isn't a program)\n",
+    }
+
+    expect logged() is [:launch(_), :ending(Ended { ending: :start_failed(_), .. })]
   })
 }
 

@@ -21,6 +21,36 @@ pub fn run(policy: Policy, command: [Text]) -> Ending? {
         and every at, word in command { exec.argv_of(started)[at] == word.bytes })
   }
 
+  // The tool has no input, and is given no variables but the policy's.
+  claim before exec.start(_, options) {
+    options.input is :discard
+      and options.env.is_empty()
+      and options.group is :tree(_)
+      and options.settings.has(exec.unset("*"))
+      and every setting in options.settings {
+        setting.unsets_ or any name, value in policy.environment {
+          setting.name == name and setting.value == value
+        }
+      }
+  }
+
+  // An ending says how the tool was seen to end.
+  claim match result {
+    some(:exited(code)) =>
+      exec.wait_for_end returned :exited(code) and exec.wait_and_kill_leftovers returned some(false)
+    some(:left_processes(code)) =>
+      exec.wait_for_end returned :exited(code) and exec.wait_and_kill_leftovers returned some(true)
+    some(:killed(signal)) => exec.wait_for_end returned :killed(signal)
+    some(:timed_out) => was_stopped()
+    some(:interrupted) => was_stopped() or exec.start returned :failed(:canceled)
+    some(:start_failed(_)) => exec.start returned :not_runnable | :failed(_)
+    none => true
+  }
+
+  // To stop the tool, it's sent SIGTERM and given 2 seconds.
+  claim before exec.stop(_, signal, time) { signal is :term and time == 2s }
+  claim never uses Exec.signal except [exec.stop]
+
   _ = ProcessControl.umask(policy.umask_bits())
   match exec.start(exec.any_program(command[0], command[1..]), start_options(policy)) {
     :started(child) => wait(child, policy.time_limit_seconds)
@@ -31,6 +61,8 @@ pub fn run(policy: Policy, command: [Text]) -> Ending? {
     :failed(reason) => :start_failed("{reason}")
   }
 }
+
+spec fn was_stopped() -> Bool { exec.stop returned :exited(_) | :killed(_) }
 
 fn start_options(policy: Policy) -> exec.Start {
   // `*` leaves out the two that follow it.

@@ -43,10 +43,16 @@ write_policy(ESCAPE)
 expect_ending(125, {"left_processes": 0})
 assert is_gone(take_pid())
 
+# SIGTERM comes first, and leaves the tool and its descendants time to clean up.
+CLEAN_UP = "trap 'sleep 0.2; echo cleaned up; exit' TERM; sleep 50 & wait"
+write_policy(f"({CLEAN_UP}) & {CLEAN_UP}", time_limit_seconds=2)
+result = approved("run", "policy")
+expect((result.returncode, result.stdout), (124, "cleaned up\n" * 2))
+
 # A signal to the wrapper stops the tool, and that's logged.
 SLEEP = "echo $$ > pid; exec sleep 50"
 write_policy(SLEEP)
-for number in [signal.SIGINT, signal.SIGTERM, signal.SIGHUP]:
+for number in [signal.SIGINT, signal.SIGTERM, signal.SIGHUP, signal.SIGQUIT]:
     wrapper = start("run", "policy", preexec_fn=lambda: signal.signal(number, signal.SIG_DFL))
     tool = take_pid()
     wrapper.send_signal(number)
