@@ -33,6 +33,9 @@ pub type Ending =
   | timed_out
   | interrupted  // the wrapper was told to stop
   | start_failed(Text)
+  // It ended by itself, but the wrapper only saw that after the time limit.
+  | exited_late(Int)
+  | killed_late(Int)
 
 pub fn Ending.description(self) -> Text {
   match self {
@@ -42,6 +45,8 @@ pub fn Ending.description(self) -> Text {
     :timed_out => "timed out"
     :interrupted => "was interrupted"
     :start_failed(reason) => "failed to start ({reason})"
+    :exited_late(code) => "may have overrun its time limit, and exited with {code}"
+    :killed_late(signal) => "may have overrun its time limit, and was killed by signal {signal}"
   }
 }
 

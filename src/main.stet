@@ -252,7 +252,7 @@ fn report_ending(ending: Ending) -> u8 {
   exit_code = match ending {
     :exited(code) => return u8(code)
     :killed(signal) => u8(128 + signal)
-    :timed_out => exit_timed_out
+    :timed_out | :exited_late(_) | :killed_late(_) => exit_timed_out
     :left_processes(_) | :interrupted => exit_failed
     :start_failed(_) => exit_start_failed
   }

@@ -228,6 +228,22 @@ test "a tool that's stopped gets SIGTERM, and SIGKILL 2 seconds later" with scen
   })
 }
 
+test "a tool that overran while the wrapper was suspended doesn't pass for a success"
+    with scenarios {
+  with_machine(() => {
+    Exec.register(tool, Script { steps: [:sleep(700s)] })
+    wrapper = start_command(run_march)
+    wait(1s)
+    wrapper.signal(:stop)
+    wait(800s)
+    wrapper.signal(:cont)
+    expect wrapper.wait_for_exit(1s) == 124
+    expect logged() is [:launch(_), :ending(Ended { ending: :exited_late(0), .. })]
+    expect run_command("log {log_file}").stdout
+      .contains(" may have overrun its time limit, and exited with 0 at ")
+  })
+}
+
 test "a tool that can't start is logged as that" with scenarios {
   with_machine(() => {
     Exec.register(tool, Script { runnable: false })

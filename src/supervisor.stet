@@ -40,11 +40,21 @@ pub fn run(policy: Policy, command: [Text]) -> Ending? {
       exec.wait_for_end returned :exited(code) and exec.wait_and_kill_leftovers returned some(false)
     some(:left_processes(code)) =>
       exec.wait_for_end returned :exited(code) and exec.wait_and_kill_leftovers returned some(true)
-    some(:killed(signal)) => exec.wait_for_end returned :killed(signal)
+    some(:exited_late(code)) => exec.wait_for_end returned :exited(code)
+    some(:killed(signal) | :killed_late(signal)) => exec.wait_for_end returned :killed(signal)
     some(:timed_out) => was_stopped()
     some(:interrupted) => was_stopped() or exec.start returned :failed(:canceled)
     some(:start_failed(_)) => exec.start returned :not_runnable | :failed(_)
     none => true
+  }
+
+  // However the wrapper was held up, a tool that ran past its limit never gets an ordinary ending.
+  claim before exec.start(_, _) { Clock.monotonic returned _ }
+  claim if result is some(:exited(_) | :killed(_) | :left_processes(_)) {
+    (after exec.wait_for_end returned _ { Clock.monotonic called })
+      and Clock.monotonic.calls.first()?.result is some(start)
+      and last Clock.monotonic returned end
+      and end <= start + policy.time_limit_seconds
   }
 
   // To stop the tool, it's sent SIGTERM and given 2 seconds.
@@ -52,8 +62,9 @@ pub fn run(policy: Policy, command: [Text]) -> Ending? {
   claim never uses Exec.signal except [exec.stop]
 
   _ = ProcessControl.umask(policy.umask_bits())
+  deadline = Clock.monotonic() + policy.time_limit_seconds
   match exec.start(exec.any_program(command[0], command[1..]), start_options(policy)) {
-    :started(child) => wait(child, policy.time_limit_seconds)
+    :started(child) => wait(child, deadline)
     :not_runnable => :start_failed("it isn't a program")
     :failed(:canceled) => :interrupted
     // It may have run for a moment, so we can't log that it didn't.
@@ -85,13 +96,24 @@ fn start_options(policy: Policy) -> exec.Start {
   }
 }
 
-fn wait(child: exec.Child, time_limit: Duration) -> Ending? {
-  left_processes = tasks.limit_waits(time_limit, () => exec.wait_and_kill_leftovers(child)) else {
+fn wait(child: exec.Child, deadline: MonotonicTime) -> Ending? {
+  time_left = deadline - Clock.monotonic()
+  leftovers = tasks.limit_waits(time_left, () => exec.wait_and_kill_leftovers(child))
+
+  // After a pause, the wait may time out although the tool has already run to its end.
+  if leftovers is none and not Exec.has_ended(child) {
     ending: Ending = if tasks.is_canceled() { :interrupted } else { :timed_out }
     return if exec.stop(child, :term, grace) is :exited(_) | :killed(_) { ending } else { none }
   }
 
-  match as_cleanup(() => exec.wait_for_end(child)) {
+  left_processes = leftovers else try as_cleanup(() => exec.wait_and_kill_leftovers(child))
+  status = as_cleanup(() => exec.wait_for_end(child))
+
+  // If the wrapper was suspended, it can't tell how long ago the tool ended.
+  is_late = Clock.monotonic() > deadline
+  match status {
+    :exited(code) if is_late => :exited_late(code)
+    :killed(signal) if is_late => :killed_late(signal)
     :exited(code) => if left_processes { :left_processes(code) } else { :exited(code) }
     :killed(signal) => :killed(signal)
     :gone | :timed_out => none

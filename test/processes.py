@@ -78,3 +78,17 @@ try:
     expect(wrapper.wait(20), 124)
 finally:
     wrapper.kill()
+
+# A tool that overran while the wrapper was suspended doesn't pass for a success.
+write_policy("echo $$ > pid; sleep 3", time_limit_seconds=2)
+wrapper = start("run", "policy")
+tool = take_pid()
+try:
+    wrapper.send_signal(signal.SIGSTOP)
+    wait_until(lambda: is_gone(tool))
+    time.sleep(0.2)
+    wrapper.send_signal(signal.SIGCONT)
+    expect(wrapper.wait(20), 124)
+    expect(records()[-1]["ending"], {"exited_late": 0})
+finally:
+    wrapper.kill()
