@@ -36,10 +36,11 @@
 - The tool's input is empty. It shares the wrapper's output and error streams, and inherits its
   resource limits and some of the signals that it was started ignoring.
 - At the time limit, or if the wrapper gets SIGINT, SIGTERM, SIGHUP or SIGQUIT, the tool gets SIGTERM,
-  and SIGKILL 2 seconds later. Ctrl-Z is ignored, but a wrapper that's suspended in another way can't
-  enforce the limit until it resumes.
-- A tool that ends by itself, but is only seen to after the limit, is logged as `exited_late` or
-  `killed_late`, and the wrapper exits with 124.
+  and SIGKILL 2 seconds later. Ctrl-Z is ignored.
+- A wrapper that's suspended in another way is resumed within a tenth of a second, by a second
+  process, `approved wake`. If that can't start, nothing is run or logged, and the exit code is 125.
+- If the wrapper is held up anyway, a tool that it only sees to have ended after the limit is logged
+  as `exited_late` or `killed_late`, and the wrapper exits with 124.
 - What the tool leaves running is killed. That's logged, and the wrapper exits with 125.
 - A launch with no ending is shown as running while its wrapper lives, and as unfinished afterward.
 - A new log is private to the wrapper's user. A `check`, or a run with an invalid policy, isn't logged.

@@ -17,10 +17,14 @@ import ./real_paths
 import ./refusals { Refusal }
 import ./requests
 import ./supervisor
+import ./waker
 
 // A tool is started only by supervisor.run, and at most once.
-claim never uses programs except [supervisor.run]
+claim never uses programs except [supervisor.run, waker.with_waker, waker.keep_parent_awake]
 claim before supervisor.run(_, _) { not supervisor.run called }
+
+// No tool starts without a waker.
+claim before supervisor.run(_, _) { waker.start returned _ }
 
 // What runs is what the policy approved.
 claim before supervisor.run(policy, command) {
@@ -75,6 +79,8 @@ type Action =
   | check(policy: cli.File, arguments: cli.Rest)
   // list a log's refusals, and each launch with its ending
   | log(file: cli.File)
+  // keep resuming the parent process (`run` starts this itself)
+  | wake
 
 Action is cli.Cli
 
@@ -96,6 +102,10 @@ fn main() -> u8 {
     :run(policy, arguments) => run_request(policy.path(), arguments.texts())
     :check(policy, arguments) => check_request(policy.path(), arguments.texts())
     :log(file) => show_log(file.path())
+    :wake => {
+      waker.keep_parent_awake()
+      0
+    }
   } catch e {
     report(exit_failed, "{e}")
   }
@@ -176,7 +186,7 @@ fn run_request(policy_path: Path, words: [Text]) -> u8 {
   }
 
   record = Launch { time: Clock.now(), id: audit.new_run_id(), request, command }
-  handling_signals(() => launch(policy, record))
+  handling_signals(() => waker.with_waker(() => launch(policy, record)))
 }
 
 spec fn is_this_submission(request: Submission, words: [Text]) -> Bool {

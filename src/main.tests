@@ -22,7 +22,7 @@ fn with_machine(scene: fn()) {
     ("/srv/exports/old.csv", []),
     ("/srv/secret", []),
   ]
-  scenarios.run(main, autostart: false, files: files, () => {
+  scenarios.run(main, autostart: false, files: files, other_programs: _ => main(), () => {
     main_host().run_function(() => {
       io.make_folders("/var/log/approved")
       file_details.make_symlink("/srv/exports", "inward")
@@ -100,14 +100,20 @@ fn logged(log: Str = log_file) -> List<audit.Record> {
   (read_file(log) else "").lines().filter_map(line => json.try_decode<audit.Record>(line))
 }
 
+const waker_command: List<Text> = ["/proc/self/exe", "wake"]
+
+fn without_wakers(calls: [List<Text>]) -> List<List<Text>> {
+  calls.filter(call => call != waker_command)
+}
+
 test "a permitted request is logged, run and logged again" with scenarios {
   with_machine(() => {
     Exec.register(tool, Script { code: 3 })
     expect run_command("SUDO_UID=1007 {run_march}") == CommandResult { exit_code: 3 }
-    expect Exec.calls.map(call => call.join(" ")) == [march_command]
+    expect without_wakers(Exec.calls).map(call => call.join(" ")) == [march_command]
 
     [:launch(launched), :ending(ended)] = logged() else panic("expected a launch and an ending")
-    expect launched.command == Exec.calls[0]
+    expect launched.command == without_wakers(Exec.calls)[0]
     expect launched.request.words.join(" ") == "{march} -o inward/march.csv"
     expect launched.request.sudo_user == 1007 and launched.request.policy == "/here/policy"
     expect ended.id == launched.id and ended.ending == :exited(3)
@@ -119,7 +125,7 @@ test "a refused request is logged and isn't run, and a check is neither" with sc
     expect run_command(run_march.replace("run", "check")).exit_code == 0
     expect run_command("{run_march} -c").exit_code == 126
     expect logged() is [:refusal(Refused { clause: "6", reason: "--encrypt is required", .. })]
-    expect Exec.calls.is_empty()
+    expect without_wakers(Exec.calls).is_empty()
   })
 }
 
@@ -130,32 +136,38 @@ const tiny_policy =
 const tiny_policy_sha256 = "6055b00161d5deef8e10985189af1f64a07a4b21db5c826494008d9210a96166"
 
 test "a record says who asked for what, under which policy, and when" with scenarios {
-  scenarios.run(main, autostart: false, files: [("/reviewed", tiny_policy)], () => {
-    main_host().run_function(() => file_details.make_symlink("/reviewed", "policy"))
-    Exec.register("/tool", Script { steps: [:sleep(5s)] })
-    began = Clock.now()
-    expect run_command("SUDO_UID=1007 run policy").exit_code == 0
-    expect run_command("run policy -x y").exit_code == 126
+  scenarios.run(
+    main,
+    autostart: false,
+    files: [("/reviewed", tiny_policy)],
+    other_programs: _ => main(),
+    () => {
+      main_host().run_function(() => file_details.make_symlink("/reviewed", "policy"))
+      Exec.register("/tool", Script { steps: [:sleep(5s)] })
+      began = Clock.now()
+      expect run_command("SUDO_UID=1007 run policy").exit_code == 0
+      expect run_command("run policy -x y").exit_code == 126
 
-    [:launch(launched), :ending(ended), :refusal(refused)] =
-      logged("/log") else panic("expected a launch, an ending and a refusal")
-    request = Submission {
-      user: 0,
-      words: [],
-      policy: "/reviewed",
-      policy_sha256: tiny_policy_sha256,
-    }
+      [:launch(launched), :ending(ended), :refusal(refused)] =
+        logged("/log") else panic("expected a launch, an ending and a refusal")
+      request = Submission {
+        user: 0,
+        words: [],
+        policy: "/reviewed",
+        policy_sha256: tiny_policy_sha256,
+      }
 
-    expect launched.request == Submission { ..request, sudo_user: 1007 }
-    expect refused.request == Submission { ..request, words: ["-x", "y"] }
-    expect began <= launched.time < began + 1s
-    expect launched.time + 5s <= ended.time <= refused.time <= Clock.now()
+      expect launched.request == Submission { ..request, sudo_user: 1007 }
+      expect refused.request == Submission { ..request, words: ["-x", "y"] }
+      expect began <= launched.time < began + 1s
+      expect launched.time + 5s <= ended.time <= refused.time <= Clock.now()
 
-    expect run_command("log /log").stdout.lines() == [
-      "{launched.time} user 0 (sudo from 1007) run {launched.id} exited with 0 at {ended.time}: /tool",
-      "{refused.time} user 0 refused by clause unknown-option: -x y",
-    ]
-  })
+      expect run_command("log /log").stdout.lines() == [
+        "{launched.time} user 0 (sudo from 1007) run {launched.id} exited with 0 at {ended.time}: /tool",
+        "{refused.time} user 0 refused by clause unknown-option: -x y",
+      ]
+    },
+  )
 }
 
 // A simulated machine has only root.
@@ -173,7 +185,7 @@ test "a launch that can't be logged doesn't happen" with scenarios {
   with_machine(() => {
     set_disk_fault(each(:full, :error))
     expect run_command(run_march).exit_code == 125
-    expect Exec.calls.is_empty()
+    expect without_wakers(Exec.calls).is_empty()
   })
 }
 
@@ -228,9 +240,18 @@ test "a tool that's stopped gets SIGTERM, and SIGKILL 2 seconds later" with scen
   })
 }
 
+test "no tool runs if the waker can't start" with scenarios {
+  with_machine(() => {
+    Exec.register(waker_command[0], Script { runnable: false })
+    expect run_command(run_march).exit_code == 125
+    expect without_wakers(Exec.calls).is_empty() and logged().is_empty()
+  })
+}
+
 test "a tool that overran while the wrapper was suspended doesn't pass for a success"
     with scenarios {
   with_machine(() => {
+    Exec.register(waker_command[0], Script {})  // It dies at once.
     Exec.register(tool, Script { steps: [:sleep(700s)] })
     wrapper = start_command(run_march)
     wait(1s)
@@ -258,8 +279,13 @@ test "a tool that can't start is logged as that" with scenarios {
 
 test "a start that may have happened isn't logged as a failure" with scenarios {
   with_machine(() => {
+    // The fault is for the tool's start, which comes after the waker's and after a write to the
+    // log.
+    set_disk_fault(:slow(1s))
+    wrapper = start_command(run_march)
+    scenarios.wait_for(5m, () => Exec.calls == [waker_command])
     Exec.spawn.answer_next(each(:timed_out, :malformed))
-    expect run_command(run_march).exit_code == 125
+    expect wrapper.wait_for_exit(5m) == 125
     expect logged() is [:launch(_)]
   })
 }
@@ -317,8 +343,10 @@ test "whatever fails, all that ran is in the log, and so is each ending that was
       if record is :ending(Ended { ending: :exited(0), .. }) { successes += 1 }
     }
 
-    expect Exec.calls.all(call => launched.has(call))
-    expect results.count(result => result.exit_code == 0) <= successes <= Exec.calls.size
+    expect without_wakers(Exec.calls).all(call => launched.has(call))
+    expect results.count(result => result.exit_code == 0)
+      <= successes
+      <= without_wakers(Exec.calls).size
     shown = run_command("log {log_file}").stdout
     expect shown.count(" run ") == launched.size and not shown.contains("NO LAUNCH")
   })

@@ -1,0 +1,66 @@
+#!/usr/bin/env python3
+"""Suspends the wrapper in each way, and checks that the time limit still holds."""
+import os
+import signal
+from contextlib import contextmanager
+from harness import *
+
+
+def parent_of(pid):
+    return int(Path(f"/proc/{pid}/stat").read_text().rpartition(")")[2].split()[1])
+
+
+def waker_of(wrapper):
+    for process in Path("/proc").glob("[0-9]*"):
+        try:
+            is_waker = (process / "cmdline").read_bytes().endswith(b"\0wake\0")
+            if is_waker and parent_of(process.name) == wrapper.pid:
+                return int(process.name)
+        except OSError:
+            pass  # It ended while we were looking.
+
+
+@contextmanager
+def running(script):
+    """Runs a tool with a limit of 2 seconds, in a process group like a shell's job."""
+    write_policy(f"echo $$ > pid; {script}", time_limit_seconds=2)
+    wrapper = start("run", "policy", preexec_fn=os.setpgrp)
+    try:
+        tool = take_pid()
+        waker = waker_of(wrapper)
+        yield wrapper, tool, waker
+    finally:
+        wrapper.kill()
+    wait_until(lambda: has_exited(waker))
+
+
+def has_exited(pid):
+    try:
+        return Path(f"/proc/{pid}/cmdline").read_bytes() == b""
+    except OSError:
+        return True
+
+
+# Nothing here resumes the wrapper.
+for number in [signal.SIGTSTP, signal.SIGTTIN, signal.SIGTTOU, signal.SIGSTOP]:
+    with running("exec sleep 50") as (wrapper, tool, _):
+        os.killpg(wrapper.pid, number)
+        expect((number, wrapper.wait(20)), (number, 124))
+        expect(records()[-1]["ending"], "timed_out")
+        assert is_gone(tool)
+
+# The waker doesn't outlive a wrapper that's killed.
+with running("exec sleep 50") as (_, _, waker):
+    assert not has_exited(waker)
+
+# Without its waker, a tool that overran still doesn't pass for a success.
+for last_step, ending in [("exit 0", {"exited_late": 0}), ("kill -USR1 $$", {"killed_late": 10})]:
+    with running(f"sleep 3; {last_step}") as (wrapper, tool, waker):
+        keeper = parent_of(tool)  # The runtime's helper, which exits after the tool.
+        os.kill(waker, signal.SIGKILL)
+        wait_until(lambda: has_exited(waker))
+        wrapper.send_signal(signal.SIGSTOP)
+        wait_until(lambda: has_exited(keeper))
+        wrapper.send_signal(signal.SIGCONT)
+        expect(wrapper.wait(20), 124)
+        expect(records()[-1]["ending"], ending)
