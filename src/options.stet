@@ -1,6 +1,10 @@
 // The description of a tool's options, and how a command line is split up by it. The rules are
 // those of getopt_long.
 import json { Json }
+import ./command_lines {
+  Reading, long_option, read_letters, read_long, read_operand, read_word, read_words, texts_in,
+  unread,
+}
 import ./refusals { StandingClause }
 
 pub type Kind = flag | text | number | date | path
@@ -36,6 +40,11 @@ fn find_long(options: [Option], word: Str) -> Size {
     succeeds and options[result].is_spelled(word)
   }
 
+  // An abbreviation that fits just one option is understood.
+  claim if word != "--" {
+    long_option(options, word) == if succeeds { result } else { none }
+  }
+
   if options.find_where(option => option.is_spelled(word)) is some(exact) { return exact }
   first = options.find_where(option => option.is_abbreviated(word)) else fail unknown(word)
   if options.find_last_where(option => option.is_abbreviated(word)) != first {
@@ -52,51 +61,88 @@ fn unknown(word: Str) -> refusals.Refusal {
 
 type Scanner {
   options: [Option],
-  words: [Text],
-  next: Size = 0,
-  operand_count: Size = 0,
   found: List<Use> = [],
+  // the option whose value is the next word, even if that looks like an option
+  awaiting: Size? = none,
+  next_operand: Size = 0,
+  options_have_ended: Bool = false,
+}
+  claim @next_operand <= @options.size and if @awaiting is some(at) { at < @options.size }
+
+spec fn Scanner.reading(self) -> Reading {
+  Reading {
+    texts: texts_by_option(@found, @options.size),
+    awaiting: @awaiting,
+    next_operand: @next_operand,
+    options_have_ended: @options_have_ended,
+  }
+}
+
+pub spec fn texts_by_option(found: [Use], option_count: Int) -> List<List<Text>> {
+  range_list(0, option_count).map(at => found.filter(use => use.option == at).map(use => use.text))
 }
 
 // Splits a command line into the uses of its options and operands, in the order they were typed.
 pub fn scan(options: [Option], words: [Text]) -> List<Use> {
-  var scanner = Scanner { options, words }, options_have_ended = false
-  while scanner.next_word() is some(word) {
-    if options_have_ended or word == "-" or not word.starts_with("-") {
-      scanner.add_operand(word)
-    } else if word == "--" {
-      options_have_ended = true
-    } else if word.starts_with("--") {
-      scanner.add_long(word)
-    } else {
-      scanner.add_cluster(word[1..])
-    }
+  // It reads the words just as the tool would, and refuses just what the tool would.
+  claim if succeeds {
+    texts_in(options, words) == texts_by_option(result, options.size)
+  }
+
+  claim if fails { texts_in(options, words) is none }
+
+  var scanner = Scanner { options }
+  for at, word in words {
+    invariant identical(scanner.options, options)
+    invariant read_words(options, unread(options), words[..at]) == scanner.reading()
+
+    proof command_lines.read_in_two(options, unread(options), words[..at + 1], words[at + 1..])
+    scanner.add(word)
+  }
+
+  if scanner.awaiting is some(option) {
+    fail StandingClause.bad_value.refusal("{options[option].name} needs a value")
   }
 
   take scanner.found
 }
 
-fn Scanner.next_word(edit self) -> Text? {
-  word = try @words.get(@next)
-  @next += 1
-  word
+fn Scanner.add(edit self, word: Str) {
+  claim identical(@options, old @options)
+  claim read_word(@options, (old self).reading(), word) == if succeeds { @reading() } else { none }
+
+  if @awaiting.take() is some(option) {
+    @add_use(option, word)
+  } else if @options_have_ended or word == "-" or not word.starts_with("-") {
+    @add_operand(word)
+  } else if word == "--" {
+    @options_have_ended = true
+  } else if word.starts_with("--") {
+    @add_long(word)
+  } else {
+    @add_cluster(word[1..])
+  }
 }
 
-// The next word is the value even if it looks like an option.
-fn Scanner.next_value(edit self, option: Size) -> Text {
-  @next_word() else fail StandingClause.bad_value.refusal("{@options[option].name} needs a value")
+fn Scanner.add_use(edit self, option: Size, text: Str) {
+  claim identical(self, Scanner { ..old self, found: @found })
+  claim @reading() == (old self).reading().given(option, text)
+
+  @found.push(Use { option, text })
 }
 
 // Reads --name, --name=value or --name value.
 fn Scanner.add_long(edit self, word: Str) {
+  claim identical(@options, old @options)
+  claim read_long(@options, (old self).reading(), word) == if succeeds { @reading() } else { none }
+
   (name, joined) = word.cut('=')
   if name == "--" { fail unknown(word) }
   option = find_long(@options, name)
   if @options[option].kind is not :flag {
-    text: Text = if joined is some(value) { value } else { @next_value(option) }
-    @found.push(Use { option, text })
+    if joined is some(value) { @add_use(option, value) } else { @awaiting = option }
   } else if joined is none {
-    @found.push(Use { option })
+    @add_use(option, "")
   } else {
     fail StandingClause.bad_value.refusal("{@options[option].name} takes no value")
   }
@@ -104,32 +150,38 @@ fn Scanner.add_long(edit self, word: Str) {
 
 // Reads the letters of -abc. The first one that takes a value gets the rest, or else the next word.
 fn Scanner.add_cluster(edit self, letters: Str) {
-  var end = 0
-  for letter in letters.chars {
-    end += letter.utf8_size()
-    name = "-{letter}"
+  claim identical(@options, old @options)
+  claim read_letters(@options, (old self).reading(), letters)
+    == if succeeds { @reading() } else { none }
+
+  var rest = letters
+  while rest.decode_char(0) is some((letter, size)) {
+    invariant identical(@options, old @options)
+    invariant read_letters(@options, @reading(), rest)
+      == read_letters(@options, (old self).reading(), letters)
+
+    if size > 1 { fail unknown("-{letter}") }  // A short name is ASCII.
+    name = "-{rest[..1]}"
     option = @options.find_where(each => each.is_spelled(name)) else fail unknown(name)
+    rest = rest[1..]
     if @options[option].kind is not :flag {
-      text: Text = if end < letters.size { letters[end..] } else { @next_value(option) }
-      return @found.push(Use { option, text })
+      if rest.is_empty() { @awaiting = option } else { @add_use(option, rest) }
+      return
     }
 
-    @found.push(Use { option })
+    @add_use(option, "")
   }
 }
 
 // Operands fill those of the description in order, and a last one that repeats gets the rest.
 fn Scanner.add_operand(edit self, word: Str) {
-  var position = 0
-  for at, option in @options {
-    if not is_operand(option.name) { continue }
-    if position == @operand_count or option.repeats {
-      @operand_count += 1
-      return @found.push(Use { option: at, text: word })
-    }
+  claim identical(@options, old @options)
+  claim read_operand(@options, (old self).reading(), word)
+    == if succeeds { @reading() } else { none }
 
-    position += 1
-  }
-
-  fail StandingClause.extra_operand.refusal("the tool has no place for the operand {word}")
+  skipped = @options[@next_operand..].find_where(option => is_operand(option.name))
+    else fail StandingClause.extra_operand.refusal("the tool has no place for the operand {word}")
+  option = @next_operand + skipped
+  @add_use(option, word)
+  @next_operand = if @options[option].repeats { option } else { option + 1 }
 }
