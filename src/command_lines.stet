@@ -112,3 +112,30 @@ pub proof fn read_in_two(options: [Option], start: Reading, first: [Text], secon
     none => none
   }
 }
+
+// What the proofs need of a description: no two options share a name, and each name can be typed.
+pub spec fn is_well_described(options: [Option]) -> Bool {
+  (every option in options { is_well_named(option) }) and every later, option in options {
+    every at in 0..later { not shares_name(options[at], option) }
+  }
+}
+
+pub spec fn is_well_named(option: Option) -> Bool {
+  if option.name.starts_with("-") {
+    is_long_name(option.name) or is_short_name(option.name)
+  } else {
+    option.kind is not :flag
+  }
+}
+
+pub spec fn shares_name(option: Option, other: Option) -> Bool {
+  has_name(option, other.name) or any alias in other.aliases { has_name(option, alias) }
+}
+
+pub spec fn is_long_name(name: [u8]) -> Bool {
+  name.size > 2 and name.starts_with("--") and not name.has('=')
+}
+
+pub spec fn is_short_name(name: [u8]) -> Bool {
+  name.size == 2 and name[0] == '-' and name[1] != '-' and name[1] <= 127
+}

@@ -4,6 +4,7 @@ import json { Json }
 import system
 import time
 import ./clauses { Clause }
+import ./command_lines { is_well_described, shares_name }
 import ./options { Kind, Option, is_operand }
 import ./real_paths
 import ./refusals { StandingClause }
@@ -38,6 +39,8 @@ pub InvalidPolicy is Shown {
 // Reads the policy that was found at `path`. It mustn't approve a folder that holds the policy, the
 // log or the tool, or a request could have the tool write over them.
 pub fn load(source: [u8], path: Text) -> Policy {
+  claim if succeeds { is_well_described(result.options) }
+
   policy = parse(source)
   var own_files: List<Text> = [path, policy.log]
   own_files.extend(policy.command.filter(word => word.starts_with("/")))
@@ -85,8 +88,13 @@ fn insist(holds: Bool, reason: Str) {
 }
 
 fn check_options(described: [Option]) {
+  claim if succeeds { is_well_described(described) }
+
   var names = Set<Text>(), has_repeating_operand = false
-  for option in described {
+  for at, option in described {
+    invariant is_well_described(described[..at])
+    invariant every earlier in described[..at] { has_all_names(names, earlier) }
+
     if is_operand(option.name) {
       insist(option.aliases.is_empty(), "the operand {option.name} can't have aliases")
       insist(option.kind is not :flag, "the operand {option.name} can't be a flag")
@@ -102,11 +110,34 @@ fn check_options(described: [Option]) {
       insist(is_option_name(alias), "{alias} isn't an alias like -x or --word")
     }
 
-    for name in option.aliases + [option.name] {
-      insist(not names.has(name), "{name} is described twice")
-      names.add(name)
+    spec taken = names
+    add_names(edit names, option)
+    prove every earlier in described[..at] {
+      has_all_names(taken, earlier) and not shares_name(earlier, option)
     }
   }
+}
+
+fn add_names(edit names: Set<Text>, option: Option) {
+  claim if succeeds {
+    has_all_names(names, option)
+      and not (old names).has(option.name)
+      and every alias in option.aliases { not (old names).has(alias) }
+  }
+
+  claim every name in old names { names.has(name) }
+
+  for alias in option.aliases { add_name(edit names, alias) }
+  add_name(edit names, option.name)
+}
+
+fn add_name(edit names: Set<Text>, name: Text) {
+  insist(not names.has(name), "{name} is described twice")
+  names.add(name)
+}
+
+spec fn has_all_names(names: Set<Text>, option: Option) -> Bool {
+  names.has(option.name) and every alias in option.aliases { names.has(alias) }
 }
 
 fn is_option_name(name: Str) -> Bool {
