@@ -8,6 +8,7 @@ import system
 import tasks
 import unix { Process }
 import ./audit { Ended, Ending, Launch, Refused, Submission }
+import ./command_lines { texts_in }
 import ./decisions
 import ./display
 import ./history
@@ -15,6 +16,7 @@ import ./meaning
 import ./policies { Policy }
 import ./real_paths
 import ./refusals { Refusal }
+import ./request_meaning { arguments_in }
 import ./requests
 import ./supervisor
 import ./waker
@@ -116,6 +118,32 @@ fn approved_command(policy: Policy, words: [Text]) -> List<Text> {
   claim if succeeds {
     any decisions.find_refusal(_, judged) returned _ {
       meaning.is_permitted(policy.clauses, judged) and result == policy.command + judged.words()
+    }
+  }
+
+  // The request that's judged is the one that the words make, and only a mistake in them stops
+  // that.
+  claim requests.look_up.calls.size <= 1
+  claim before decisions.find_refusal(clauses, judged) {
+    identical(clauses, policy.clauses) and any requests.look_up returned places {
+      arguments_in(policy.options, words, places) == judged.arguments
+    }
+  }
+
+  claim if fails {
+    texts_in(policy.options, words) is none
+      or (any requests.look_up returned places {
+        arguments_in(policy.options, words, places) is none
+      })
+      or any decisions.find_refusal(_, judged) returned _ {
+        not meaning.is_permitted(policy.clauses, judged)
+      }
+  }
+
+  // Its paths are those that were resolved.
+  claim before requests.request_for(_, _, places) {
+    every text, place in places {
+      if place is :found(path) { real_paths.resolve(text) returned path }
     }
   }
 

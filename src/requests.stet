@@ -1,7 +1,8 @@
 // A request with its spelling taken away. The policy judges this form, and the tool is given it.
 import system
 import time { Date }
-import ./options { Option, is_operand, scan }
+import ./options { Option, Use, is_operand, scan, texts_by_option }
+import ./request_meaning { arguments_for, arguments_of, value_of }
 import ./real_paths { RealPath, Unresolved }
 import ./refusals { Refusal, StandingClause }
 
@@ -14,27 +15,72 @@ pub data Argument { name: Text, value: Value }
 // order they were given, which may matter to the tool.
 pub data Request { arguments: List<Argument> }
 
+// Where each path in a request leads, by its text as it was typed.
+pub type Places = Map<Text, Place>
+pub type Place = found(RealPath) | lost(Unresolved)
+
 pub fn parse(
   description: [Option],
   words: [Text],
   resolve: fn(Str) -> RealPath fails Unresolved,
 ) -> Request {
-  var arguments = List<Argument>()
-  for use in scan(description, words).sorted_by(each => each.option) {
-    option = description[use.option]
-    value = parse_value(option, use.text, resolve)
-    if not option.repeats and arguments.last() is some(previous) and previous.name == option.name {
-      if previous.value == value { continue }
-      fail StandingClause.conflicting_values.refusal("{option.name} has two different values")
-    }
+  found = scan(description, words)
+  request_for(description, found, look_up(description, found, resolve))
+}
 
-    arguments.push(Argument { name: option.name, value })
+fn look_up(
+  description: [Option],
+  found: [Use],
+  resolve: fn(Str) -> RealPath fails Unresolved,
+) -> Places {
+  var places = Places()
+  for use in found {
+    if description[use.option].kind is :path and not places.has(use.text) {
+      places[use.text] = Place.found(resolve(use.text)) catch e { :lost(e) }
+    }
+  }
+
+  places
+}
+
+fn request_for(description: [Option], found: [Use], places: Places) -> Request {
+  spec texts = texts_by_option(found, description.size)
+  claim arguments_of(description, texts, places, description.size)
+    == if succeeds { result.arguments } else { none }
+
+  var arguments = List<Argument>()
+  for at, option in description {
+    invariant arguments_of(description, texts, places, at) == arguments
+
+    given = found.filter(use => use.option == at).map(use => use.text)
+    arguments.append(parse_option(option, given, places))
   }
 
   Request { arguments }
 }
 
-fn parse_value(option: Option, text: Str, resolve: fn(Str) -> RealPath fails Unresolved) -> Value {
+fn parse_option(option: Option, texts: [Text], places: Places) -> List<Argument> {
+  claim arguments_for(option, texts, places) == if succeeds { result } else { none }
+
+  var arguments = List<Argument>()
+  for at, text in texts {
+    invariant arguments_for(option, texts[..at], places) == arguments
+    invariant option.repeats or arguments.size <= 1
+
+    argument = Argument { name: option.name, value: parse_value(option, text, places) }
+    if option.repeats or arguments.is_empty() {
+      arguments.push(argument)
+    } else if arguments[0] != argument {
+      fail StandingClause.conflicting_values.refusal("{option.name} has two different values")
+    }
+  }
+
+  arguments
+}
+
+fn parse_value(option: Option, text: Str, places: Places) -> Value {
+  claim value_of(option.kind, text, places) == if succeeds { result } else { none }
+
   // Many tools take an empty filter for no filter.
   if option.kind is not :flag and text.is_empty() { fail bad_value(option, "can't be empty") }
   if not is_exact_word(text) { fail bad_value(option, "isn't valid text") }
@@ -49,8 +95,9 @@ fn parse_value(option: Option, text: Str, resolve: fn(Str) -> RealPath fails Unr
         fail bad_value(option, "needs a path, and not a standard stream")
       }
 
-      path = resolve(text) catch e {
-        fail StandingClause.bad_path.refusal("{option.name}: {e.reason}")
+      path = match places[text] {
+        :found(real) => real
+        :lost(e) => fail StandingClause.bad_path.refusal("{option.name}: {e.reason}")
       }
 
       if not is_exact_word(path.text) { fail bad_value(option, "isn't valid text") }

@@ -1,0 +1,62 @@
+// What request a command line makes. The claims in requests.stet and main.stet compare the code
+// with this, so it mustn't call that code.
+import system
+import time { Date, parsed_date }
+import ./command_lines { texts_in }
+import ./options { Kind, Option }
+import ./requests { Argument, Places, Value }
+
+// The request's arguments, or none if it can't be read. Since it goes only by each option's texts,
+// the spellings that spellings.stet proves alike make the same request.
+pub spec fn arguments_in(options: [Option], words: [Text], places: Places) -> List<Argument>? {
+  arguments_of(options, try texts_in(options, words), places, options.size)
+}
+
+// The arguments of the first `count` options.
+pub spec fn arguments_of(
+  options: [Option],
+  texts: [List<Text>],
+  places: Places,
+  count: Int,
+) -> List<Argument>? {
+  if count <= 0 { return [] }
+  earlier = try arguments_of(options, texts, places, count - 1)
+  earlier + try arguments_for(try options.get(count - 1), try texts.get(count - 1), places)
+}
+
+// An option that doesn't repeat counts once, and all its texts have to stand for the same value.
+pub spec fn arguments_for(option: Option, texts: [Text], places: Places) -> List<Argument>? {
+  text = texts.last() else return []
+  earlier = try arguments_for(option, texts[..texts.size - 1], places)
+  argument = Argument { name: option.name, value: try value_of(option.kind, text, places) }
+  if option.repeats or earlier.is_empty() { return earlier + [argument] }
+  if earlier == [argument] { earlier } else { none }
+}
+
+pub spec fn value_of(kind: Kind, text: Str, places: Places) -> Value? {
+  if text.size > Size.max_items() { return none }  // Only a proof can have such a text.
+  if (text.is_empty() and kind is not :flag) or not is_exact(text) { return none }
+  match kind {
+    :flag => :flag
+    :text => :text(text)
+    :number => {
+      number = try parsed_int(text)
+      if Int.min_value() <= number <= Int.max_value() { :number(number) } else { none }
+    }
+    :date => :date(try date_of(text))
+    :path => {
+      some(:found(path)) = places.get(text) else return none
+      if text != "-" and is_exact(path.text) { :path(path) } else { none }
+    }
+  }
+}
+
+spec fn date_of(text: [u8]) -> Date? {
+  if text.size != 8 { return parsed_date(text) }
+  digits = try text.parse_digits(10)
+  Date.of(digits / 10_000, digits / 100 % 100, digits % 100)
+}
+
+pub spec fn is_exact(text: Str) -> Bool {
+  not text.has(0) and system.raw_name_bytes(text) == text.bytes
+}
