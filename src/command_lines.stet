@@ -124,7 +124,7 @@ pub spec fn is_well_named(option: Option) -> Bool {
   if option.name.starts_with("-") {
     is_long_name(option.name) or is_short_name(option.name)
   } else {
-    option.kind is not :flag
+    option.kind is not :flag and option.aliases.is_empty()
   }
 }
 

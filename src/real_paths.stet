@@ -8,7 +8,7 @@ import unix { Metadata, Process }
 //
 // It's exposed if another user could put a link in its way after we've looked, and before the tool
 // opens it.
-pub data RealPath { text: Text, is_exposed: Bool = false }
+pub data RealPath { text: Text, is_exposed: Bool = false } where text.starts_with("/")
 
 pub data Unresolved { reason: Text }
 

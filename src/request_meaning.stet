@@ -1,7 +1,7 @@
 // What request a command line makes. The claims in requests.stet and main.stet compare the code
 // with this, so it mustn't call that code.
 import system
-import time { Date, parsed_date }
+import time { Date, date_text, parsed_date }
 import ./command_lines { texts_in }
 import ./options { Kind, Option }
 import ./requests { Argument, Places, Value }
@@ -59,4 +59,26 @@ spec fn date_of(text: [u8]) -> Date? {
 
 pub spec fn is_exact(text: Str) -> Bool {
   not text.has(0) and system.raw_name_bytes(text) == text.bytes
+}
+
+// Whether the tool, given these words, finds each option's values in their plain form, and no more.
+pub spec fn is_read_as(options: [Option], words: [Text], arguments: [Argument]) -> Bool {
+  texts_in(options, words) == options.map(option => plain_texts(arguments, option.name))
+    and every argument in arguments {
+      any option in options { option.name == argument.name }
+    }
+}
+
+pub spec fn plain_texts(arguments: [Argument], name: Str) -> List<Text> {
+  arguments.filter(each => each.name == name).map(each => plain_text(each.value))
+}
+
+pub spec fn plain_text(value: Value) -> Text {
+  match value {
+    :flag => ""
+    :text(text) => text
+    :number(number) => signed_decimal(number)
+    :date(day) => date_text(day)
+    :path(path) => path.text
+  }
 }

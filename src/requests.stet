@@ -2,7 +2,8 @@
 import system
 import time { Date }
 import ./options { Option, Use, is_operand, scan, texts_by_option }
-import ./request_meaning { arguments_for, arguments_of, value_of }
+import ./request_meaning { arguments_for, arguments_of, plain_text, value_of }
+import ./rewriting
 import ./real_paths { RealPath, Unresolved }
 import ./refusals { Refusal, StandingClause }
 
@@ -131,6 +132,8 @@ pub fn Request.has(self, name: Str) -> Bool { @arguments.any(argument => argumen
 pub fn Argument.description(self) -> Text { "{@name} {@value.spelling()}" }
 
 fn Value.spelling(self) -> Text {
+  claim result == plain_text(self)
+
   match self {
     :flag => ""
     :text(text) => text
@@ -142,6 +145,8 @@ fn Value.spelling(self) -> Text {
 
 // A value is joined to its option, so that the tool can't take it for another option.
 fn Argument.word(self) -> Text {
+  claim result == rewriting.word_for(self)
+
   if is_operand(@name) { return @value.spelling() }
   separator = if @name.starts_with("--") and @value is not :flag { "=" } else { "" }
   "{@name}{separator}{@value.spelling()}"
@@ -149,6 +154,8 @@ fn Argument.word(self) -> Text {
 
 // The one way that this request is written for the tool.
 pub fn Request.words(self) -> List<Text> {
+  claim result == rewriting.words_for(@arguments)
+
   named = @arguments.filter(each => not is_operand(each.name)).map(each => each.word())
   operands = @arguments.filter(each => is_operand(each.name)).map(each => each.word())
   if operands.is_empty() { named } else { named + ["--"] + operands }
