@@ -8,7 +8,7 @@ import system
 import tasks
 import unix { Process }
 import ./audit { Ended, Ending, Launch, Refused, Submission }
-import ./command_lines { texts_in }
+import ./command_lines { is_well_described, texts_in }
 import ./decisions
 import ./display
 import ./history
@@ -16,8 +16,9 @@ import ./meaning
 import ./policies { Policy }
 import ./real_paths
 import ./refusals { Refusal }
-import ./request_meaning { arguments_in }
+import ./request_meaning { arguments_in, is_read_as }
 import ./requests
+import ./rewriting
 import ./supervisor
 import ./waker
 
@@ -115,9 +116,14 @@ fn main() -> u8 {
 
 // Returns the program and the arguments that a request comes to, or fails with a Refusal.
 fn approved_command(policy: Policy, words: [Text]) -> List<Text> {
+  proved require is_well_described(policy.options)
+
+  // The tool reads the words after the policy's command as just the request that was permitted.
   claim if succeeds {
     any decisions.find_refusal(_, judged) returned _ {
-      meaning.is_permitted(policy.clauses, judged) and result == policy.command + judged.words()
+      meaning.is_permitted(policy.clauses, judged)
+        and result == policy.command + rewriting.words_for(judged.arguments)
+        and is_read_as(policy.options, result[policy.command.size..], judged.arguments)
     }
   }
 

@@ -2,8 +2,10 @@
 import system
 import time { Date }
 import ./options { Option, Use, is_operand, scan, texts_by_option }
-import ./request_meaning { arguments_for, arguments_of, plain_text, value_of }
+import ./request_meaning { arguments_for, arguments_of, is_read_as, plain_text, value_of }
+import ./command_lines { is_well_described }
 import ./rewriting
+import ./well_formed
 import ./real_paths { RealPath, Unresolved }
 import ./refusals { Refusal, StandingClause }
 
@@ -25,8 +27,20 @@ pub fn parse(
   words: [Text],
   resolve: fn(Str) -> RealPath fails Unresolved,
 ) -> Request {
+  // Whatever is read can be written out again, so that the tool reads it the same way.
+  claim if succeeds and is_well_described(description) {
+    is_read_as(description, rewriting.words_for(result.arguments), result.arguments)
+  }
+
   found = scan(description, words)
-  request_for(description, found, look_up(description, found, resolve))
+  places = look_up(description, found, resolve)
+  request = request_for(description, found, places)
+  proof if is_well_described(description) {
+    well_formed.requests_can_be_written(description, words, places)
+    rewriting.words_are_read_back(description, request.arguments)
+  }
+
+  request
 }
 
 fn look_up(
