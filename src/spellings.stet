@@ -1,10 +1,12 @@
-// Proofs that the ways to spell an option all mean the same. Each is about some words in the middle
-// of any command line.
+// Proofs that the ways to spell a request all mean the same. Those with a `head` and a `tail` are
+// about some words in the middle of any command line.
 import ./command_lines {
   Reading, has_name, has_name_beginning, is_long_name, is_short_name, is_well_described,
   long_option, named_option, read_in_two, read_letters, read_word, read_words, texts_in, unread,
 }
 import ./options { Option }
+import ./request_meaning { arguments_for, arguments_in, arguments_of, value_of }
+import ./requests { Places, Value }
 
 // Whether these words give the option at this position that value, which for a flag is empty.
 pub spec fn spells(options: [Option], words: [Text], at: Int, text: Str) -> Bool {
@@ -145,6 +147,70 @@ pub proof fn an_operand_can_move(
     read_in_two(options, reading, one, [operand])
     read_in_two(options, reading, [operand], one)
     replace_words(options, head, one + [operand], [operand] + one, tail, reading)
+  }
+}
+
+// A value counts by what it stands for, and not by how the date, number or path is written.
+pub proof fn any_form_of_a_value_will_do(
+  options: [Option],
+  one: [Text],
+  other: [Text],
+  places: Places,
+) {
+  require texts_in(options, one) is some(a)
+    and texts_in(options, other) is some(b)
+    and have_same_values(options, a, b, places)
+  claim arguments_in(options, one, places) == arguments_in(options, other, places)
+
+  if texts_in(options, one) is some(a) and texts_in(options, other) is some(b) {
+    same_values_make_same_arguments(options, a, b, places, options.size)
+  }
+}
+
+spec fn have_same_values(
+  options: [Option],
+  one: [List<Text>],
+  other: [List<Text>],
+  places: Places,
+) -> Bool {
+  every at, option in options {
+    one.get(at) is some(a)
+      and other.get(at) is some(b)
+      and values_of(option, a, places) == values_of(option, b, places)
+  }
+}
+
+spec fn values_of(option: Option, texts: [Text], places: Places) -> List<Value?> {
+  texts.map(text => value_of(option.kind, text, places))
+}
+
+proof fn same_values_make_same_arguments(
+  options: [Option],
+  one: [List<Text>],
+  other: [List<Text>],
+  places: Places,
+  count: Int,
+) {
+  require have_same_values(options, one, other, places), count <= options.size
+  claim arguments_of(options, one, places, count) == arguments_of(options, other, places, count)
+
+  if count > 0 {
+    same_values_make_same_arguments(options, one, other, places, count - 1)
+    same_values_of_one_option(options[count - 1], one[count - 1], other[count - 1], places)
+  }
+}
+
+proof fn same_values_of_one_option(option: Option, one: [Text], other: [Text], places: Places) {
+  require values_of(option, one, places) == values_of(option, other, places)
+  claim arguments_for(option, one, places) == arguments_for(option, other, places)
+
+  if not one.is_empty() {
+    prove one.size == other.size
+    prove values_of(option, one[..one.size - 1], places)
+      == values_of(option, one, places)[..one.size - 1]
+    prove values_of(option, other[..one.size - 1], places)
+      == values_of(option, other, places)[..one.size - 1]
+    same_values_of_one_option(option, one[..one.size - 1], other[..other.size - 1], places)
   }
 }
 
