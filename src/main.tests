@@ -81,6 +81,12 @@ test "a policy can't approve the folder of itself, its log or its tool" with sce
     ("/srv/exports/policy", copy example, "/srv/exports/policy"),
     ("policy", example.replace("/var/log/approved", "/here/inward"), "/here/inward/export.jsonl"),
     ("policy", example.replace("/opt", "/srv/exports"), "/srv/exports/bank/export"),
+    // The log is outside, but only by way of a link that's inside.
+    (
+      "policy",
+      example.replace("/var/log/approved", "/srv/exports/outward"),
+      "/srv/exports/outward/export.jsonl",
+    ),
   )
   with_machine(() => {
     write_file(path, source)

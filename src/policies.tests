@@ -27,6 +27,7 @@ test "a mistake in a policy is reported" {
     (`["--output"]`, `["-o"]`, "clause 2a: no option has the name -o"),
     (`"option": "--customer-names"`, `"option": "--names"`, "clause 6: no option has the name"),
     (`"to": "--to"`, `"to": "--limit"`, "clause 1: --limit isn't of the kind date"),
+    (`"option": "--output"`, `"option": "--format"`, "clause 2b: --format isn't of the kind path"),
     (`"equals": "json"`, `"equals": "JSON"`, "clause 7: no one_of clause lists JSON"),
     ("2026-12-31", "2025-12-31", "clause 1: a range ends before it begins"),
     ("100000", "0", "clause 4: min is above max"),

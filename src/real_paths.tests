@@ -70,3 +70,34 @@ test "a sticky folder protects only the names that are already ours" {
   file_details.chown("/srv/out/old.csv", stranger, none)
   expect resolve("/srv/out/old.csv").is_exposed
 }
+
+test "a link to nothing may have an absolute target" {
+  make_tree()
+  file_details.make_symlink("/srv/stolen.csv", "/srv/out/bait")
+  expect resolve("/srv/out/bait").text == "/srv/stolen.csv"
+}
+
+test "a link that's planted, or a folder that's removed, during the check is noticed" {
+  make_tree()
+  path = follow("/srv/out/deep/new.csv")
+  match each(0..3) {
+    0 => file_details.make_symlink("/srv/stolen.csv", "/srv/out/deep/new.csv")
+    1 => io.remove("/srv/out/deep")
+    else => {
+      io.remove("/srv/out/deep")
+      file_details.make_symlink("/srv", "/srv/out/deep")
+    }
+  }
+
+  expect inspect(path) fails Unresolved {
+    reason: "/srv/out/deep/new.csv changed while it was being checked",
+  }
+}
+
+test "a wrapper that isn't root trusts root's folders and its own, and no others" {
+  make_tree()
+  owner = each(0, 1001, stranger)
+  file_details.chown("/srv/out", owner, none)
+  Process.own_user = 1001
+  expect resolve("/srv/out/new.csv").is_exposed == (owner == stranger)
+}
