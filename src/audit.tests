@@ -25,3 +25,21 @@ test "a record that can't be kept is a failure" {
   Fs.free_bytes = 0
   expect append("log", ending()) fails io.Error { reason: :full, .. }
 }
+
+test "no run can end between the reading of the log and the question of who is running" {
+  append("log", ending())
+  log = io.open("log")
+  read_and_lock(log, _ => {})
+  expect io.open_appender("log", wait: 1s) fails io.Error { reason: :busy, .. }
+}
+
+test Ending.description {
+  :exited(3)              => "exited with 3"
+  :killed(9)              => "was killed by signal 9"
+  :left_processes(0)      => "exited with 0, and left processes that were killed"
+  :timed_out              => "timed out"
+  :interrupted            => "was interrupted"
+  :start_failed("denied") => "failed to start (denied)"
+  :exited_late(0)         => "may have overrun its time limit, and exited with 0"
+  :killed_late(9)         => "may have overrun its time limit, and was killed by signal 9"
+}

@@ -71,3 +71,5 @@ test "every launch is shown with its own ending, or as unfinished" (steps: List<
 
   expect shown == expected
 }
+
+expect Entry.refusal("now", "a\nb", "-x").line() == `now refused by clause "a\u{0a}b": -x`

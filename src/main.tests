@@ -271,6 +271,22 @@ test "a tool that overran while the wrapper was suspended doesn't pass for a suc
   })
 }
 
+test "an interrupted run waits its turn to log its ending" with scenarios {
+  with_machine(() => {
+    Exec.register(tool, Script { steps: [:sleep(1h)] })
+    wrapper = start_command(run_march)
+    wait(1s)
+    main_host().run_function(() => {
+      _turn = io.open_appender("/var/log/approved/export.jsonl")
+      wrapper.signal(:term)
+      _ = tasks.sleep(10s)
+    })
+
+    expect wrapper.wait_for_exit(5s) == 143
+    expect logged() is [:launch(_), :ending(Ended { ending: :interrupted, .. })]
+  })
+}
+
 test "a tool that can't start is logged as that" with scenarios {
   with_machine(() => {
     Exec.register(tool, Script { runnable: false })

@@ -15,10 +15,14 @@ with open("policy") as extra:
     result = approved("run", "policy", input="smuggled", umask=0, pass_fds=[extra.fileno()])
 expect(result.stdout.split(), ["/usr", "0027", "0", "1", "2"])
 
+write_policy("echo out; echo error >&2")
+result = approved("run", "policy")
+expect((result.stdout, result.stderr), ("out\n", "error\n"))
+
 # If the caller closes the standard streams, the log doesn't take their place.
 write_policy("echo forged; echo forged >&2")
 start("run", "policy", preexec_fn=lambda: os.closerange(0, 3)).wait(20)
-expect([record["event"] for record in records()], ["launch", "ending"] * 3)
+expect([record["event"] for record in records()], ["launch", "ending"] * 4)
 
 
 def expect_ending(exit_code, ending):

@@ -49,6 +49,13 @@ for number in [signal.SIGTSTP, signal.SIGTTIN, signal.SIGTTOU, signal.SIGSTOP]:
         expect(records()[-1]["ending"], "timed_out")
         assert is_gone(tool)
 
+# Ctrl-Z is ignored, and so needs no waker.
+with running("exec sleep 50") as (wrapper, _, waker):
+    os.kill(waker, signal.SIGKILL)
+    wait_until(lambda: has_exited(waker))
+    wrapper.send_signal(signal.SIGTSTP)
+    expect(wrapper.wait(20), 124)
+
 # The waker doesn't outlive a wrapper that's killed.
 with running("exec sleep 50") as (_, _, waker):
     assert not has_exited(waker)
