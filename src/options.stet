@@ -93,7 +93,6 @@ pub fn scan(options: [Option], words: [Text]) -> List<Use> {
 
   var scanner = Scanner { options }
   for at, word in words {
-    invariant identical(scanner.options, options)
     invariant read_words(options, unread(options), words[..at]) == scanner.reading()
 
     proof command_lines.read_in_two(options, unread(options), words[..at + 1], words[at + 1..])

@@ -4,7 +4,7 @@ import json { Json }
 import system
 import time
 import ./clauses { Clause }
-import ./command_lines { is_well_described, shares_name }
+import ./command_lines { is_well_described }
 import ./options { Kind, Option, is_operand }
 import ./real_paths
 import ./refusals { StandingClause }
@@ -92,7 +92,6 @@ fn check_options(described: [Option]) {
 
   var names = Set<Text>(), has_repeating_operand = false
   for at, option in described {
-    invariant is_well_described(described[..at])
     invariant every earlier in described[..at] { has_all_names(names, earlier) }
 
     if is_operand(option.name) {
@@ -110,11 +109,7 @@ fn check_options(described: [Option]) {
       insist(is_option_name(alias), "{alias} isn't an alias like -x or --word")
     }
 
-    spec taken = names
     add_names(edit names, option)
-    prove every earlier in described[..at] {
-      has_all_names(taken, earlier) and not shares_name(earlier, option)
-    }
   }
 }
 

@@ -1,13 +1,13 @@
 // A request with its spelling taken away. The policy judges this form, and the tool is given it.
 import system
 import time { Date }
-import ./options { Option, Use, is_operand, scan, texts_by_option }
-import ./request_meaning { arguments_for, arguments_of, is_read_as, plain_text, value_of }
 import ./command_lines { is_well_described }
-import ./rewriting
-import ./well_formed
+import ./options { Option, Use, is_operand, scan, texts_by_option }
 import ./real_paths { RealPath, Unresolved }
 import ./refusals { Refusal, StandingClause }
+import ./request_meaning { arguments_for, arguments_of, is_read_as, plain_text, value_of }
+import ./rewriting
+import ./well_formed
 
 pub type Value = flag | text(Text) | number(Int) | date(Date) | path(RealPath)
 
@@ -80,7 +80,6 @@ fn parse_option(option: Option, texts: [Text], places: Places) -> List<Argument>
   var arguments = List<Argument>()
   for at, text in texts {
     invariant arguments_for(option, texts[..at], places) == arguments
-    invariant option.repeats or arguments.size <= 1
 
     argument = Argument { name: option.name, value: parse_value(option, text, places) }
     if option.repeats or arguments.is_empty() {

@@ -1,12 +1,11 @@
 // A proof that the tool reads the rewritten words as the request that they were written from.
 import ./command_lines {
-  Reading, is_long_name, is_well_described, operand_from, read_in_two, read_word, read_words,
-  unread,
+  Reading, is_well_described, operand_from, read_in_two, read_word, read_words, unread,
 }
 import ./options { Option }
 import ./request_meaning { is_read_as, plain_text, plain_texts }
 import ./requests { Argument }
-import ./spellings { expects_option, spelling_is_read, spells }
+import ./spellings { spelling_is_read, spells }
 
 pub spec fn words_for(arguments: [Argument]) -> List<Text> {
   operands = operand_words(arguments)
@@ -63,12 +62,9 @@ pub proof fn words_are_read_back(options: [Option], arguments: [Argument]) {
 
   options_are_read_back(options, arguments)
   operands_are_read_back(options, arguments, arguments)
-  read_in_two(options, unread(options), option_words(arguments), ["--"])
   read_in_two(options, unread(options), option_words(arguments) + ["--"], operand_words(arguments))
   prove read_words(options, unread(options), option_words(arguments) + ["--"])
-      == after_operands(options, arguments, [], 0) by {
-    prove after_options(options, arguments).texts == after_operands(options, arguments, [], 0).texts
-  }
+    == after_operands(options, arguments, [], 0)
 
   all = options.map(option => plain_texts(arguments, option.name))
   prove after_operands(options, arguments, arguments, 0).texts == all
@@ -122,13 +118,10 @@ proof fn options_are_read_back(options: [Option], arguments: [Argument]) {
         text = plain_text(argument.value)
         word_spells(options, argument, at)
         spelling_is_read(options, after_options(options, earlier), [word_for(argument)], at, text)
-        read_in_two(options, unread(options), option_words(earlier), [word_for(argument)])
         prove every other, option in options { (option.name == argument.name) == (other == at) }
         prove after_options(options, arguments).texts
           == after_options(options, earlier).given(at, text).texts
       }
-    } else {
-      prove after_options(options, arguments).texts == after_options(options, earlier).texts
     }
   }
 }
@@ -149,13 +142,10 @@ proof fn operands_are_read_back(options: [Option], named: [Argument], arguments:
         and next_operand(options, arguments) is some(next) {
       so_far = after_operands(options, named, earlier, from)
       whole = after_operands(options, named, arguments, next)
-      if argument.name.starts_with("-") {
-        prove whole.texts == so_far.texts
-      } else {
+      if not argument.name.starts_with("-") {
         if operand_from(options, from) is some(at) {
           prove every other, option in options { (option.name == argument.name) == (other == at) }
           prove whole.texts == so_far.given(at, word_for(argument)).texts
-          prove read_word(options, so_far, word_for(argument)) == whole
         }
       }
     }

@@ -58,8 +58,9 @@ pub proof fn any_spelling_will_do(
   claim texts_in(options, head + one + tail) == texts_in(options, head + other + tail)
 
   if read_words(options, unread(options), head) is some(reading) {
+    // Both spellings leave the same reading.
     spelling_is_read(options, reading, one, at, text)
-    spelling_is_read(options, reading, other, at, text)
+    spelling_is_read(options, reading, other, at, text)  // The prover could find this by itself.
     replace_words(options, head, one, other, tail, reading)
   }
 }
@@ -86,8 +87,6 @@ pub proof fn a_cluster_can_be_split(
   if read_words(options, unread(options), head) is some(reading) {
     name_is_found(options, flag, at)
     spelling_is_read(options, reading, [flag], at, "")
-    read_in_two(options, reading, [flag], [rest])
-    prove flag.bytes == ['-', cluster[1]]
     prove read_word(options, reading, cluster) == read_word(options, reading.given(at, ""), rest)
     replace_words(options, head, [cluster], [flag, rest], tail, reading)
   }
@@ -205,11 +204,6 @@ proof fn same_values_of_one_option(option: Option, one: [Text], other: [Text], p
   claim arguments_for(option, one, places) == arguments_for(option, other, places)
 
   if not one.is_empty() {
-    prove one.size == other.size
-    prove values_of(option, one[..one.size - 1], places)
-      == values_of(option, one, places)[..one.size - 1]
-    prove values_of(option, other[..one.size - 1], places)
-      == values_of(option, other, places)[..one.size - 1]
     same_values_of_one_option(option, one[..one.size - 1], other[..other.size - 1], places)
   }
 }
@@ -256,8 +250,5 @@ proof fn replace_words(
   require read_words(options, reading, one) == read_words(options, reading, other)
   claim texts_in(options, head + one + tail) == texts_in(options, head + other + tail)
 
-  read_in_two(options, unread(options), head, one)
   read_in_two(options, unread(options), head, other)
-  read_in_two(options, unread(options), head + one, tail)
-  read_in_two(options, unread(options), head + other, tail)
 }

@@ -3,7 +3,7 @@ import ./command_lines {
   Reading, is_well_described, operand_from, read_letters, read_word, read_words, texts_in, unread,
 }
 import ./options { Option }
-import ./request_meaning { arguments_for, arguments_in, arguments_of, plain_text }
+import ./request_meaning { arguments_for, arguments_in, arguments_of }
 import ./requests { Argument, Places }
 import ./rewriting { can_be_written, fits, next_operand }
 
@@ -73,7 +73,6 @@ proof fn letters_keep_order(options: [Option], reading: Reading, letters: Str) {
   if letters.get(0) is some(letter)
       and letter <= 127
       and command_lines.named_option(options, ['-', letter]) is some(at) {
-    prove not is_operand_at(options, at)
     letters_keep_order(options, reading.given(at, ""), letters[1..])
   }
 }
@@ -134,6 +133,5 @@ proof fn one_option_is_in_turn(options: [Option], earlier: [Argument], added: [A
 
   if not added.is_empty() {
     one_option_is_in_turn(options, earlier, added[..added.size - 1], at)
-    prove (earlier + added)[..earlier.size + added.size - 1] == earlier + added[..added.size - 1]
   }
 }
