@@ -4,8 +4,9 @@
 - **What stops a requester from running the tool directly, or with a policy of their own?** SPEC.md
   doesn't say. We leave it to the system: the wrapper runs as a service account, through a sudo rule
   that fixes the policy's path.
-- **How does the tool read its options?** We assume that it follows `getopt_long`, and that the
-  order of different options means nothing to it.
+- **How does the tool read its options?** We assume that it follows `getopt_long`, that the
+  order of different options means nothing to it, and that the fixed words in a policy's `command`
+  don't change how it reads the rest, as a final `--` would.
 - **May requesters write in the approved folders?** We assume not, since they could then redirect a
   path after it's checked. Such a path is refused unless its clause says `"shared": true`.
 
@@ -41,7 +42,8 @@
   process, `approved wake`. If that can't start, nothing is run or logged, and the exit code is 125.
 - If the wrapper is held up anyway, a tool that it only sees to have ended after the limit is logged
   as `exited_late` or `killed_late`, and the wrapper exits with 124.
-- What the tool leaves running is killed. That's logged, and the wrapper exits with 125.
+- What the tool leaves running is killed. If the tool exited in time, that's logged, and the wrapper
+  exits with 125.
 - A launch with no ending is shown as running while its wrapper lives, and as unfinished afterward.
 - A new log is private to the wrapper's user. A `check`, or a run with an invalid policy, isn't logged.
 - A launch or a refusal records the words as typed, the policy's path and SHA-256, the user's id and
