@@ -202,6 +202,11 @@ fn run_request(policy_path: Path, words: [Text]) -> u8 {
       or any approved_command failed refusal { is_record_of(refusal, record) }
   }
 
+  // Unless the wrapper reports a failure of its own, the log says how the request ended.
+  claim if succeeds and result != 125 {
+    any audit.append(_, record) returned _ { record is :refusal(_) | :ending(_) }
+  }
+
   source = io.read(policy_path)
   real_path = io.real_path(policy_path)
   policy = policies.load(source, real_path)
@@ -252,11 +257,6 @@ fn handling_signals<E>(work: fn() -> u8 fails E) -> u8 {
 }
 
 fn launch(policy: Policy, record: Launch) -> u8 {
-  // Unless the wrapper reports a failure of its own, the ending is in the log.
-  claim if succeeds and result != 125 {
-    any audit.append(_, logged) returned _ { logged is :ending(_) }
-  }
-
   log = policy.log_path()
   _mark = audit.mark_running(log, record.id)
   audit.append(log, :launch(record))
