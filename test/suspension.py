@@ -1,5 +1,6 @@
 #!/usr/bin/env python3
-"""Suspends the wrapper in each way, and checks that the time limit still holds."""
+"""Suspends the wrapper in each way, and checks that the time limit holds and other runs go on."""
+import fcntl
 import os
 import signal
 from contextlib import contextmanager
@@ -71,3 +72,36 @@ for last_step, ending in [("exit 0", {"exited_late": 0}), ("kill -USR1 $$", {"ki
         wrapper.send_signal(signal.SIGCONT)
         expect(wrapper.wait(20), 124)
         expect(records()[-1]["ending"], ending)
+
+
+def is_locked(log):
+    try:
+        fcntl.flock(log, fcntl.LOCK_EX | fcntl.LOCK_NB)
+    except BlockingIOError:
+        return True
+    fcntl.flock(log, fcntl.LOCK_UN)
+    return False
+
+
+def suspend_during_its_turn(process, number):
+    with open(LOG) as log:
+        while process.poll() is None and not is_locked(log):
+            time.sleep(0.0002)
+    process.send_signal(number)
+
+
+# Whoever is suspended with the log locked doesn't hold up other runs. A long refusal, or many
+# unfinished launches, keep it locked for long enough to be caught at it.
+write_policy("exit 0")
+launch = records()[0]
+unfinished = "".join(json.dumps(launch | {"id": f"{n:015x}"}) + "\n" for n in range(20_000))
+for words in [["run", "policy", *["x" * 100_000] * 15], ["log", LOG]]:
+    for number in [signal.SIGTSTP, signal.SIGSTOP]:
+        LOG.write_text(unfinished)
+        holder = start(*words, stdout=subprocess.DEVNULL, preexec_fn=os.setpgrp)
+        try:
+            suspend_during_its_turn(holder, number)
+            expect(start("run", "policy").wait(20), 0)
+        finally:
+            holder.kill()
+            holder.wait()
