@@ -26,8 +26,10 @@ import ./waker
 claim never uses programs except [supervisor.run, waker.with_waker, waker.keep_parent_awake]
 claim before supervisor.run(_, _) { not supervisor.run called }
 
-// No tool starts without a waker.
-claim before supervisor.run(_, _) { waker.start returned _ }
+// A tool is started, and the log is locked, only in work that has a waker.
+claim before supervisor.run(_, _) inside waker.with_waker { waker.start returned _ }
+claim before io.open_appender(_) inside waker.with_waker { waker.start returned _ }
+claim before io.File.lock(_) inside waker.with_waker { waker.start returned _ }
 
 // What runs is what the policy approved.
 claim before supervisor.run(policy, command) {
