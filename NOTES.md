@@ -37,9 +37,10 @@
 - The tool's input is empty. It shares the wrapper's output and error streams, and inherits its
   resource limits and some of the signals that it was started ignoring.
 - At the time limit, or if the wrapper gets SIGINT, SIGTERM, SIGHUP or SIGQUIT, the tool gets SIGTERM,
-  and SIGKILL 2 seconds later. Ctrl-Z is ignored.
-- A wrapper that's suspended in another way is resumed within a tenth of a second, by a second
-  process, `approved wake`. If that can't start, nothing is run or logged, and the exit code is 125.
+  and SIGKILL 2 seconds later.
+- While a tool runs, or the log is being read or written, Ctrl-Z is ignored. A wrapper that's suspended
+  in another way is resumed within a tenth of a second, by a second process, `approved wake`. If that
+  can't start, nothing is run, logged or listed, and the exit code is 125.
 - If the wrapper is held up anyway, a tool that it only sees to have ended after the limit is logged
   as `exited_late` or `killed_late`, and the wrapper exits with 124.
 - What the tool leaves running is killed. If the tool exited in time, that's logged, and the wrapper

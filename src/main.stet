@@ -84,7 +84,7 @@ type Action =
   | check(policy: cli.File, arguments: cli.Rest)
   // list a log's refusals, and each launch with its ending
   | log(file: cli.File)
-  // keep resuming the parent process (`run` starts this itself)
+  // keep resuming the parent process (`run` and `log` start this themselves)
   | wake
 
 Action is cli.Cli
@@ -222,12 +222,12 @@ fn run_request(policy_path: Path, words: [Text]) -> u8 {
 
   command = approved_command(policy, words) catch refusal {
     refused = Refused { time: Clock.now(), request, clause: refusal.clause, reason: refusal.reason }
-    audit.append(policy.log_path(), :refusal(refused))
+    waker.with_waker(() => audit.append(policy.log_path(), :refusal(refused)))
     return report_refusal(refusal)
   }
 
   record = Launch { time: Clock.now(), id: audit.new_run_id(), request, command }
-  handling_signals(() => waker.with_waker(() => launch(policy, record)))
+  waker.with_waker(() => handling_signals(() => launch(policy, record)))
 }
 
 spec fn is_this_submission(request: Submission, words: [Text]) -> Bool {
@@ -247,13 +247,9 @@ spec fn is_record_of(refusal: Refusal, record: audit.Record) -> Bool {
     and refused.reason == refusal.reason
 }
 
-// A request to stop cancels the work, which still has time to stop the tool and log that. Ctrl-Z is
-// ignored, since the tool would run on with nobody to enforce its time limit.
+// A request to stop cancels the work, which still has time to stop the tool and log that.
 fn handling_signals<E>(work: fn() -> u8 fails E) -> u8 {
-  (exit_code, received) = sockets.receive_signals([:tstp], _ => {
-    sockets.until_signal([:int, :term, :hup, :quit], shutdown_time, work)
-  })
-
+  (exit_code, received) = sockets.until_signal([:int, :term, :hup, :quit], shutdown_time, work)
   if received is some(signal) { Signals.exit_with_signal(signal) }
   exit_code
 }
@@ -282,7 +278,7 @@ fn show_log(path: Path) -> u8 {
     }
   }
 
-  found = history.load(path)
+  found = waker.with_waker(() => history.load(path))
   print_entries(found.entries)
   if found.entries.any(entry => entry.needs_attention()) { 1 } else { 0 }
 }

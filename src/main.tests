@@ -1,5 +1,5 @@
 // These tests run the real main on a simulated machine.
-import exec { Script }
+import exec { FakeExec, FakeStreams, Script, Scripts }
 import file_details
 import json
 import system { Disks, FakeDisk }
@@ -179,7 +179,11 @@ test "a record says who asked for what, under which policy, and when" with scena
 // A simulated machine has only root.
 test "a record names the user who ran the wrapper"
     with Fs, Disk, Disks, FileInfo, FileControl = FakeDisk.new(),
-      Process, ProcessControl = FakeProcess.new() {
+      Process, ProcessControl = FakeProcess.new(),
+      Signals = sockets.FakeSignals {},
+      Exec, Scripts = FakeExec.new(),
+      Net = FakeStreams.new() {
+  Exec.register(waker_command[0], Script { steps: [:sleep(1h)] })
   Process.own_user = each(0, 1001)
   io.save("policy", tiny_policy.replace("/log", "/here/log"))
   expect run_request("policy", ["-x"]) == 126
@@ -246,10 +250,11 @@ test "a tool that's stopped gets SIGTERM, and SIGKILL 2 seconds later" with scen
   })
 }
 
-test "no tool runs if the waker can't start" with scenarios {
+test "nothing is run or logged if the waker can't start" with scenarios {
   with_machine(() => {
     Exec.register(waker_command[0], Script { runnable: false })
     expect run_command(run_march).exit_code == 125
+    expect run_command("{run_march} -c").exit_code == 125
     expect without_wakers(Exec.calls).is_empty() and logged().is_empty()
   })
 }

@@ -1,21 +1,25 @@
-// A suspended wrapper can't enforce the time limit. It can't catch SIGSTOP, SIGTTIN or SIGTTOU, and
-// a requester's terminal sends the last two even under sudo. So a second copy of this program, in a
-// session that the terminal doesn't reach, keeps resuming it.
+// A suspended wrapper can't enforce the time limit, and if it has the log locked, it holds up every
+// other run. It can't catch SIGSTOP, SIGTTIN or SIGTTOU, and a requester's terminal sends the last
+// two even under sudo. So a second copy of this program, in a session that the terminal doesn't
+// reach, keeps resuming it.
 import error
 import exec
+import sockets
 import tasks
 import unix { Process, ProcessControl }
 
 const interval = 100ms
 
-// The waker runs until `work` ends, or this program dies.
-pub fn with_waker<E>(work: fn() -> u8 fails E) -> u8 {
+// The waker runs until `work` ends, or this program dies. Meanwhile Ctrl-Z is ignored.
+pub fn with_waker<R: Owned, E>(work: fn() -> R fails E) -> R {
   claim never uses Exec.spawn except [start, work]
 
-  waker = start()
-  exit_code = work()
-  _ = take waker
-  exit_code
+  sockets.receive_signals([:tstp], _ => {
+    waker = start()
+    outcome = work()
+    _ = take waker
+    outcome
+  })
 }
 
 fn start() -> exec.Child {
@@ -25,7 +29,7 @@ fn start() -> exec.Child {
 
   options = exec.Start { group: :new_session, settings: [exec.unset("*")] }
   :started(waker) = exec.start(wake_command(), options)
-    else fail error.other("the process that guards the time limit couldn't start")
+    else fail error.other("the process that guards against suspension couldn't start")
   waker
 }
 
