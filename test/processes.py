@@ -72,3 +72,14 @@ wrapper.kill()
 wrapper.wait()
 wait_until(lambda: is_gone(tool))
 assert " is UNFINISHED: " in approved("log", LOG).stdout.splitlines()[-1]
+
+# A new log can be opened again by the wrapper's user, whatever the caller's umask or the policy's.
+for words in [[], ["--refused"]]:
+    LOG.unlink()
+    write_policy("")
+    approved("run", "policy", *words, umask=0o777)
+    expect(LOG.stat().st_mode & 0o777, 0o600)
+
+write_policy("mv log rotated", umask="277")
+approved("run", "policy")
+expect(LOG.stat().st_mode & 0o777, 0o600)
