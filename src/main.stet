@@ -31,6 +31,12 @@ claim before supervisor.run(_, _) inside waker.with_waker { waker.start returned
 claim before io.open_appender(_) inside waker.with_waker { waker.start returned _ }
 claim before io.File.lock(_) inside waker.with_waker { waker.start returned _ }
 
+// Whichever call creates the log, neither the requester's umask nor the policy's has a say.
+claim before io.open_appender(_) { has_private_umask() }
+claim before io.open_to_write(_) { has_private_umask() }
+
+spec fn has_private_umask() -> Bool { ProcessControl.umask.calls.last()?.args.mask == 0o077 }
+
 // What runs is what the policy approved.
 claim before supervisor.run(policy, command) {
   any approved_command(judged_by, _) returned approved {
