@@ -6,4 +6,5 @@ limits src/main.stet
   may edit anything  // The policy says where the log is,
   may run anything   // and which program to run.
   only src/supervisor, src/waker may use programs
+  only src/supervisor, src/audit may use ProcessControl.umask
   only src/audit may use files except files.read

@@ -2,6 +2,7 @@
 import io
 import json { Json }
 import system
+import unix { ProcessControl }
 
 // It ties an ending to its launch. It's 15 hex digits, so that it also fits a file offset.
 pub type RunId = Text where it.size == 15 and it.parse_digits(16) is not none
@@ -62,6 +63,7 @@ pub fn append(log: Path, record: Record) {
   // Nothing that's already in the log is cut off or written over.
   claim never uses files except [files.read, io.open_appender, io.Appender.add, io.Appender.sync]
 
+  set_private_umask()
   var turn = io.open_appender(log)
 
   // A crash may have left part of a line. It stays, for a reviewer to see.
@@ -76,11 +78,15 @@ spec fn is_line_of(record: Record, added: [u8]) -> Bool {
       or (added.size > 1 and added[0] == '\n' and json.spells(added[1..added.size - 1], record)))
 }
 
+// The umask may be the requester's or the tool's, and could shut this user out of a new log.
+fn set_private_umask() { _ = ProcessControl.umask(0o077) }
+
 pub fn new_run_id() -> RunId { Random.below(1 << 60).hex(15) }
 
 // A run counts as running for as long as the returned file is open. It locks the byte of the log
 // whose offset is its id, and the kernel drops that lock however the run dies.
 pub fn mark_running(log: Path, id: RunId) -> io.File {
+  set_private_umask()
   file = io.open_to_write(log)
   if not try_lock(file, id, :exclusive) { fail file.error(:busy) }
   file

@@ -1,6 +1,7 @@
-import system { FakeDisk }
+import system { Disks, FakeDisk }
+import unix { FakeProcess }
 
-with Fs, Disk, FileInfo, FileControl = FakeDisk.new()
+with Fs, Disk, Disks, FileInfo, FileControl = FakeDisk.new(), ProcessControl = FakeProcess.new()
 
 fn ending() -> Record {
   :ending(Ended { time: Moment.epoch(), id: "00000000000002a", ending: :exited(3) })
