@@ -34,6 +34,12 @@ pub fn run(policy: Policy, command: [Text]) -> Ending? {
       }
   }
 
+  // Neither it nor anything that it starts can turn core dumps on.
+  claim before exec.start(_, options) {
+    (any limit in options.limits { limit.resource is :core })
+      and every limit in options.limits { limit.resource is not :core or limit.hard == 0 }
+  }
+
   // An ending says how the tool was seen to end.
   claim match result {
     some(:exited(code)) =>
