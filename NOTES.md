@@ -35,7 +35,7 @@
 - If a path is a folder, what's inside it isn't examined.
 - A policy is invalid if an approved folder holds the policy, the log or a file named in `command`.
 - The tool's input is empty. It shares the wrapper's output and error streams, and inherits its
-  resource limits and some of the signals that it was started ignoring.
+  resource limits and some of the signals that it was started ignoring. Core dumps are always off.
 - At the time limit, or if the wrapper gets SIGINT, SIGTERM, SIGHUP or SIGQUIT, the tool gets SIGTERM,
   and SIGKILL 2 seconds later.
 - While a tool runs, or the log is being read or written, Ctrl-Z is ignored. A wrapper that's suspended

@@ -98,6 +98,7 @@ fn start_options(policy: Policy) -> exec.Start {
     error: :inherit,
     folder: system.any_path(policy.working_folder),
     settings,
+    limits: [exec.ResourceLimit { resource: :core, soft: 0, hard: 0 }],
     group: :tree(0s),  // This catches even the descendants that leave its process group.
   }
 }
