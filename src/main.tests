@@ -97,6 +97,14 @@ test "a policy can't approve the folder of itself, its log or its tool" with sce
   })
 }
 
+test "a fixed word that only looks like a path doesn't make a policy invalid" with scenarios {
+  word = each("/bin/echo {"x".repeat(300)}", "/srv/secret/d")
+  with_machine(() => {
+    write_file("policy", example.replace(`/export"`, `/export", ` + json.encode(word)))
+    expect run_command("check policy {march} -o inward/a").exit_code == 0
+  })
+}
+
 const tool = "/opt/bank/export"
 const run_march = "run policy -f 2026-03-01 -t 2026-03-31 -o inward/march.csv"
 const log_file = "/var/log/approved/export.jsonl"
