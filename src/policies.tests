@@ -1,3 +1,6 @@
+import file_details
+import system { FakeDisk }
+
 const example: [u8] = embed "../examples/export.json"
 
 test "the example is a policy" {
@@ -48,4 +51,30 @@ test "a damaged policy doesn't panic" (position: u16, byte: u8) {
   var source = copy example
   source[Int(position) % source.size] = byte
   _ = parse(source) catch _ { return }
+}
+
+// The example, which approves /srv/exports, with more fixed words.
+fn load_with(words: [Text], working_folder: Str = "/") -> Policy {
+  io.make_folders("/srv/exports")
+  io.save("/srv/secret", "")
+  command = json.encode(["/opt/bank/export"] + words)
+  fields = command + `, "working_folder": ` + json.encode(working_folder)
+  load(example.replace(`["/opt/bank/export"]`, fields), "/etc/policy")
+}
+
+table Place | text: Str {
+  root      | "/"
+  folder    | "/srv/"
+  file      | "/srv/secret/"
+  nowhere   | "/none/"
+}
+
+test "any fixed word that leads to no approved folder is accepted" (
+  place: Place,
+  rest: Text,
+  times: u8,
+) with Fs, Disk, FileInfo, FileControl = FakeDisk.new() {
+  word = "{place.text}{rest.repeat(Int(times))}"
+  if not is_exact_word(word) or word.contains("exports") { return }
+  expect load_with([word]).command[1..] == [word]
 }
