@@ -45,7 +45,7 @@ pub fn load(source: [u8], path: Text) -> Policy {
   var own_files: List<Text> = [path, policy.log]
   own_files.extend(policy.command.filter(word => word.starts_with("/")))
   for file in own_files {
-    real = real_paths.follow(file) catch io.Error { reason: :missing | :denied, .. } { file }
+    real = real_path_if_any(file) else file
     for clause in policy.clauses {
       :folders(rule) = clause.rule.value else continue
       insist(
@@ -56,6 +56,16 @@ pub fn load(source: [u8], path: Text) -> Policy {
   }
 
   policy
+}
+
+// A word of the command needn't be a path that can be opened.
+fn real_path_if_any(path: Str) -> Text? {
+  real_paths.follow(path) catch io.Error {
+    reason: :missing | :denied | :not_folder | :invalid,
+    ..,
+  } {
+    return none
+  }
 }
 
 fn parse(source: [u8]) -> Policy {

@@ -1,4 +1,3 @@
-import file_details
 import system { FakeDisk }
 
 const example: [u8] = embed "../examples/export.json"
