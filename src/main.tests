@@ -81,6 +81,19 @@ test "a policy can't approve the folder of itself, its log or its tool" with sce
     ("/srv/exports/policy", copy example, "/srv/exports/policy"),
     ("policy", example.replace("/var/log/approved", "/here/inward"), "/here/inward/export.jsonl"),
     ("policy", example.replace("/opt", "/srv/exports"), "/srv/exports/bank/export"),
+    (
+      "policy",
+      example.replace(`/export"]`, `/export", "--config=/srv/exports/old.csv"]`),
+      "/srv/exports/old.csv",
+    ),
+    (
+      "policy",
+      example.replace(
+        `/opt/bank/export"]`,
+        `/bin/sh", "run.sh"], "working_folder": "/srv/exports"`,
+      ),
+      "/srv/exports/run.sh",
+    ),
     // The log is outside, but only by way of a link that's inside.
     (
       "policy",
