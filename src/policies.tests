@@ -1,3 +1,4 @@
+import file_details
 import system { FakeDisk }
 
 const example: [u8] = embed "../examples/export.json"
@@ -76,4 +77,27 @@ test "any fixed word that leads to no approved folder is accepted" (
   word = "{place.text}{rest.repeat(Int(times))}"
   if not is_exact_word(word) or word.contains("exports") { return }
   expect load_with([word]).command[1..] == [word]
+}
+
+test "a file in an approved folder is noticed, however the command names it"
+    with Fs, Disk, FileInfo, FileControl = FakeDisk.new() {
+  io.make_folders("/opt")
+  file_details.make_symlink("/srv", "/opt/link")
+  (working_folder, way) = each(
+    ("/", "/srv/"),
+    ("/", "srv/"),
+    ("/srv", ""),
+    ("/srv/", "./"),
+    ("/opt", "../srv/"),
+    ("/opt", "link/"),
+    ("/opt/link", ""),
+  )
+  option = each("", "--config=", "-c", "-vc", "CONFIG=")
+  file = each("exports/a=b", "exports.conf")
+  word = "{option}{way}{file}"
+  if file.starts_with("exports/") {
+    expect load_with([word], working_folder) fails InvalidPolicy { .. }
+  } else {
+    expect load_with([word], working_folder).command[1..] == [word]
+  }
 }
