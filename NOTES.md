@@ -34,6 +34,8 @@
   nothing is judged by its target, and a file with a second hard link is refused.
 - If a path is a folder, what's inside it isn't examined.
 - A policy is invalid if an approved folder holds the policy, the log or a file named in `command`.
+  Any operand or option's value there counts as a file's name, starting from `working_folder`. So a
+  command with a relative one can't work in an approved folder. Paths within a script aren't seen.
 - The tool's input is empty. It shares the wrapper's output and error streams, and inherits its
   resource limits and some of the signals that it was started ignoring. Core dumps are always off.
 - At the time limit, or if the wrapper gets SIGINT, SIGTERM, SIGHUP or SIGQUIT, the tool gets SIGTERM,

@@ -37,13 +37,16 @@ pub InvalidPolicy is Shown {
 }
 
 // Reads the policy that was found at `path`. It mustn't approve a folder that holds the policy, the
-// log or the tool, or a request could have the tool write over them.
+// log or a file in the command, or a request could have the tool write over them.
 pub fn load(source: [u8], path: Text) -> Policy {
   claim if succeeds { is_well_described(result.options) }
 
   policy = parse(source)
   var own_files: List<Text> = [path, policy.log]
-  own_files.extend(policy.command.filter(word => word.starts_with("/")))
+  for named in policy.command.flat_map(word => possible_paths(word)) {
+    own_files.push(real_paths.from_folder(policy.working_folder, named))
+  }
+
   for file in own_files {
     real = real_path_if_any(file) else file
     for clause in policy.clauses {
@@ -56,6 +59,21 @@ pub fn load(source: [u8], path: Text) -> Policy {
   }
 
   policy
+}
+
+// We can't tell which of the command's words name files, so any operand or value may.
+fn possible_paths(word: Str) -> List<Text> {
+  var paths = List<Text>()
+  if word.cut('=') is (_, some(value)) { paths.push(value) }
+  if not word.starts_with("-") { return paths + [word] }
+
+  // In -abFILE, the value may follow any of the letters.
+  for at in 2..word.size {
+    if not is_short_letter(word[at - 1]) { break }
+    paths.push(word[at..])
+  }
+
+  paths
 }
 
 // A word of the command needn't be a path that can be opened.
@@ -148,10 +166,12 @@ spec fn has_all_names(names: Set<Text>, option: Option) -> Bool {
 fn is_option_name(name: Str) -> Bool {
   match name.bytes {
     ['-', '-', _, ..] => not name.has('=') and is_exact_word(name)
-    ['-', letter] => letter.is_letter() or letter.is_digit()
+    ['-', letter] => is_short_letter(letter)
     else => false
   }
 }
+
+fn is_short_letter(byte: u8) -> Bool { byte.is_letter() or byte.is_digit() }
 
 fn is_operand_name(name: Str) -> Bool { name.get(0) is some('A'..='Z') }
 

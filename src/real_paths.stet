@@ -33,10 +33,15 @@ pub fn follow(text: Str) -> Text {
 
     // Writing to a link that leads to nothing creates its target, so that's the path to judge.
     target = system.decode_file_name(file_details.link_target(system.any_path(entry)))
-    path = if target.starts_with("/") { target } else { join(folder, target) }
+    path = from_folder(folder, target)
   }
 
   fail Unresolved { reason: "{text} has too many links" }
+}
+
+// The path as it's meant in that folder, which makes no difference if it's absolute.
+pub fn from_folder(folder: Str, path: Str) -> Text {
+  if path.starts_with("/") { path } else { join(folder, path) }
 }
 
 fn existing_path(path: Str) -> Text? {
