@@ -3,6 +3,12 @@ import system { FakeDisk }
 
 const example: [u8] = embed "../examples/export.json"
 
+fn with_fixed_words(words: [Text], working_folder: Str = "/") -> List<u8> {
+  command = json.encode(["/opt/bank/export"] + words)
+  fields = command + `, "working_folder": ` + json.encode(working_folder)
+  example.replace(`["/opt/bank/export"]`, fields)
+}
+
 test "the example is a policy" {
   policy = parse(example)
   expect policy.time_limit_seconds == 10m and policy.clauses.size == 8
@@ -47,6 +53,17 @@ test "a mistake in a policy is reported" {
   expect reason.contains(message)
 }
 
+test "fixed words can't make the tool misread the request" {
+  words = each<List<Text>>(["--"], ["--", "ledger"], ["--format"], ["--form"], ["-eo"])
+  expect parse(with_fixed_words(words)) fails InvalidPolicy { .. }
+}
+
+test "fixed words may be whole options, or ones that aren't described" {
+  words =
+    each<List<Text>>(["--format", "csv"], ["--format=csv"], ["-n5"], ["-e"], ["--quiet"], ["-"])
+  expect parse(with_fixed_words(words)).command[1..] == words
+}
+
 test "a damaged policy doesn't panic" (position: u16, byte: u8) {
   var source = copy example
   source[Int(position) % source.size] = byte
@@ -57,9 +74,7 @@ test "a damaged policy doesn't panic" (position: u16, byte: u8) {
 fn load_with(words: [Text], working_folder: Str = "/") -> Policy {
   io.make_folders("/srv/exports")
   io.save("/srv/secret", "")
-  command = json.encode(["/opt/bank/export"] + words)
-  fields = command + `, "working_folder": ` + json.encode(working_folder)
-  load(example.replace(`["/opt/bank/export"]`, fields), "/etc/policy")
+  load(with_fixed_words(words, working_folder), "/etc/policy")
 }
 
 table Place | text: Str {
