@@ -113,6 +113,15 @@ pub proof fn read_in_two(options: [Option], start: Reading, first: [Text], secon
   }
 }
 
+// Whether the tool still looks for options after a policy's fixed words. Some of those may be for
+// an interpreter, or not be described, so they can't be read as a whole.
+pub spec fn leaves_options_open(options: [Option], fixed: [Text]) -> Bool {
+  (every word in fixed { word != "--" })
+    and if fixed.last() is some(word) {
+      read_word(options, unread(options), word)?.awaiting is none
+    }
+}
+
 // What the proofs need of a description: no two options share a name, and each name can be typed.
 pub spec fn is_well_described(options: [Option]) -> Bool {
   (every option in options { is_well_named(option) }) and every later, option in options {

@@ -8,7 +8,7 @@ import system
 import tasks
 import unix { Process }
 import ./audit { Ended, Ending, Launch, Refused, Submission }
-import ./command_lines { is_well_described, texts_in }
+import ./command_lines { is_well_described, leaves_options_open, texts_in }
 import ./decisions
 import ./display
 import ./history
@@ -125,6 +125,7 @@ fn main() -> u8 {
 // Returns the program and the arguments that a request comes to, or fails with a Refusal.
 fn approved_command(policy: Policy, words: [Text]) -> List<Text> {
   proved require is_well_described(policy.options)
+  proved require leaves_options_open(policy.options, policy.command)
 
   // The tool reads the words after the policy's command as just the request that was permitted.
   claim if succeeds {

@@ -4,7 +4,7 @@ import json { Json }
 import system
 import time
 import ./clauses { Clause }
-import ./command_lines { is_well_described }
+import ./command_lines { is_well_described, leaves_options_open }
 import ./options { Kind, Option, is_operand }
 import ./real_paths
 import ./refusals { StandingClause }
@@ -40,6 +40,7 @@ pub InvalidPolicy is Shown {
 // log or a file in the command, or a request could have the tool write over them.
 pub fn load(source: [u8], path: Text) -> Policy {
   claim if succeeds { is_well_described(result.options) }
+  claim if succeeds { leaves_options_open(result.options, result.command) }
 
   policy = parse(source)
   var own_files: List<Text> = [path, policy.log]
