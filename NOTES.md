@@ -4,9 +4,11 @@
 - **What stops a requester from running the tool directly, or with a policy of their own?** SPEC.md
   doesn't say. We leave it to the system: the wrapper runs as a service account, through a sudo rule
   that fixes the policy's path.
-- **How does the tool read its options?** We assume that it follows `getopt_long`, that the
-  order of different options means nothing to it, and that the fixed words in a policy's `command`
-  don't change how it reads the rest, as a final `--` would.
+- **How does the tool read its options?** We assume that it follows `getopt_long`, and that the
+  order of different options means nothing to it.
+- **Should clauses judge the fixed words in `command`?** They don't, so a fixed `--format=json` doesn't
+  bring a clause about json into force. And a last word that takes a value, but isn't described, would
+  swallow the request's first. The alternative is to have every fixed word described.
 - **May requesters write in the approved folders?** We assume not, since they could then redirect a
   path after it's checked. Such a path is refused unless its clause says `"shared": true`.
 
@@ -36,6 +38,7 @@
 - A policy is invalid if an approved folder holds the policy, the log or a file named in `command`.
   Any operand or option's value there counts as a file's name, starting from `working_folder`. So a
   command with a relative one can't work in an approved folder. Paths within a script aren't seen.
+- A policy is invalid if `command` has a `--`, or ends with a described option that lacks its value.
 - The tool's input is empty. It shares the wrapper's output and error streams, and inherits its
   resource limits and some of the signals that it was started ignoring. Core dumps are always off.
 - At the time limit, or if the wrapper gets SIGINT, SIGTERM, SIGHUP or SIGQUIT, the tool gets SIGTERM,

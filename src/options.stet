@@ -106,6 +106,15 @@ pub fn scan(options: [Option], words: [Text]) -> List<Use> {
   take scanner.found
 }
 
+// Whether the word ends with an option that's still to be given its value.
+pub fn takes_next_word(options: [Option], word: Str) -> Bool {
+  claim result == (read_word(options, unread(options), word)?.awaiting is not none)
+
+  var scanner = Scanner { options }
+  scanner.add(word) catch _ { return false }
+  scanner.awaiting is not none
+}
+
 fn Scanner.add(edit self, word: Str) {
   claim identical(@options, old @options)
   claim read_word(@options, (old self).reading(), word) == if succeeds { @reading() } else { none }

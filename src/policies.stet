@@ -5,7 +5,7 @@ import system
 import time
 import ./clauses { Clause }
 import ./command_lines { is_well_described, leaves_options_open }
-import ./options { Kind, Option, is_operand }
+import ./options { Kind, Option, is_operand, takes_next_word }
 import ./real_paths
 import ./refusals { StandingClause }
 import ./requests { is_exact_word }
@@ -95,6 +95,7 @@ fn parse(source: [u8]) -> Policy {
   }
 
   check_options(policy.options)
+  check_fixed_words(policy.options, policy.command)
   var ids = Set.of(StandingClause.all.map(standing => "{standing.id}"))
   for clause in policy.clauses {
     insist(not clause.id.is_blank(), "a clause has no id")
@@ -139,6 +140,15 @@ fn check_options(described: [Option]) {
     }
 
     add_names(edit names, option)
+  }
+}
+
+fn check_fixed_words(described: [Option], command: [Text]) {
+  claim if succeeds { leaves_options_open(described, command) }
+
+  insist(command.all(word => word != "--"), "after the command's --, options would be operands")
+  if command.last() is some(word) {
+    insist(not takes_next_word(described, word), "the command's {word} needs a value")
   }
 }
 
