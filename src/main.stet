@@ -211,6 +211,13 @@ fn run_request(policy_path: Path, words: [Text]) -> u8 {
       or any approved_command failed refusal { is_record_of(refusal, record) }
   }
 
+  // If the clauses refused the request, the record has the clause and the reason that they gave.
+  claim before audit.append(_, record) {
+    every decisions.find_refusal returned verdict {
+      if verdict is some(refusal) { is_record_of(refusal, record) }
+    }
+  }
+
   // Unless the wrapper reports a failure of its own, the log says how the request ended.
   claim if succeeds and result != 125 {
     any audit.append(_, record) returned _ { record is :refusal(_) | :ending(_) }

@@ -27,11 +27,22 @@ pub fn run(policy: Policy, command: [Text]) -> Ending? {
       and options.env.is_empty()
       and options.group is :tree(_)
       and options.settings.has(exec.unset("*"))
+      and options.settings.has(exec.unset("PATH"))
+      and options.settings.has(exec.unset("STET_TREAT_AS_PRIVATE"))
       and every setting in options.settings {
         setting.unsets_ or any name, value in policy.environment {
           setting.name == name and setting.value == value
         }
       }
+  }
+
+  // It's given all of those.
+  claim before exec.start(_, options) {
+    every name, value in policy.environment {
+      any setting in options.settings {
+        not setting.unsets_ and setting.name == name and setting.value == value
+      }
+    }
   }
 
   // Neither it nor anything that it starts can turn core dumps on.

@@ -8,6 +8,8 @@ clause = {"id": "1", "rule": "dates", "from": "DAY", "to": "DAY", "ranges": rang
 write_policy(ECHO, options=[day], clauses=[clause])
 days = [f"2026-03-{10 + n % 20}" for n in range(90_000)]
 expect(executed(*days), ["--", *days])
+shown = approved("log", LOG)
+expect((shown.returncode, shown.stdout.split()[-len(days):]), (0, days))
 
 LOG.unlink()
 write_policy("exit 0")

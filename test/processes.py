@@ -11,6 +11,9 @@ write_policy("", command=["/usr/bin/env"], environment={"MODE": "a b"}, working_
 expect(approved("run", "policy", env=hostile).stdout, "MODE=a b\n")
 expect(LOG.stat().st_mode & 0o777, 0o600)
 
+write_policy("", command=["/usr/bin/env"], environment={"PATH": "/ours", "TZ": "UTC"})
+expect(approved("run", "policy", env=hostile).stdout, "PATH=/ours\nTZ=UTC\n")
+
 write_policy("pwd; umask; cat; ls /proc/$$/fd", working_folder="/usr", umask="027")
 with open("policy") as extra:
     result = approved("run", "policy", input="smuggled", umask=0, pass_fds=[extra.fileno()])
@@ -23,7 +26,7 @@ expect((result.stdout, result.stderr), ("out\n", "error\n"))
 # If the caller closes the standard streams, the log doesn't take their place.
 write_policy("echo forged; echo forged >&2")
 start("run", "policy", preexec_fn=lambda: os.closerange(0, 3)).wait(20)
-expect([record["event"] for record in records()], ["launch", "ending"] * 4)
+expect([record["event"] for record in records()], ["launch", "ending"] * 5)
 
 
 def expect_ending(exit_code, ending):
