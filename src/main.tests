@@ -147,6 +147,15 @@ test "a permitted request is logged, run and logged again" with scenarios {
   })
 }
 
+test "a tool's ending is logged even if its exit code is one of the wrapper's" with scenarios {
+  code = each(124..=127)
+  with_machine(() => {
+    Exec.register(tool, Script { code })
+    expect run_command(run_march) == CommandResult { exit_code: code }
+    expect logged() is [:launch(_), :ending(ended)] and ended.ending == :exited(code)
+  })
+}
+
 test "a refused request is logged and isn't run, and a check is neither" with scenarios {
   with_machine(() => {
     expect run_command(run_march.replace("run", "check")).exit_code == 0
