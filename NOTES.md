@@ -11,6 +11,17 @@
   swallow the request's first. The alternative is to have every fixed word described.
 - **May requesters write in the approved folders?** We assume not, since they could then redirect a
   path after it's checked. Such a path is refused unless its clause says `"shared": true`.
+- **Are resource limits and ignored signals part of the "fixed environment"?** The tool inherits them.
+  With `ulimit -f`, a requester can cut an export short at any byte, and a script that carries on is
+  logged as exiting with 0. With SIGTERM ignored, the tool is killed without cleaning up. README.md
+  shows how a policy can fix them. The alternative is fields for limits, and refusing to run without them.
+- **May the tool use the requester's terminal and streams?** It shares them. So what it prints bypasses
+  the approved folders, and if it reads /dev/tty, as a prompt or a pager does, the requester can feed it
+  input that no clause has seen. The alternative is to cut it off, and keep its output in a file.
+- **May a path be a folder, or the approved folder itself?** It may. But a tool could follow a link
+  inside it, or add a suffix and write /srv/exports.gpg. The alternative is a kind for files only.
+- **May a refusal say where a path leads?** It does, so a requester can learn names and link targets in
+  folders that only the wrapper's user can enter. The alternative is to tell only the log.
 
 ## Rules that must always hold
 1. Nothing runs unless the reviewers approved every argument, and no clause is broken.
