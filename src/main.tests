@@ -408,3 +408,19 @@ test "whatever fails, all that ran is in the log, and so is each ending that was
     expect shown.count(" run ") == launched.size and not shown.contains("NO LAUNCH")
   })
 }
+
+test "a record whose sync and removal both fail doesn't take the next launch with it"
+    with scenarios {
+  with_machine(() => {
+    Exec.register(tool, Script {})
+    set_disk_fault(:error)
+    Disk.truncate_and_reopen.answer_next(:failed(:other))
+    expect run_command("{run_march} -c").exit_code == 125
+
+    set_disk_fault(:ok)
+    expect run_command(run_march).exit_code == 0
+    power_loss()
+    expect logged() is [:launch(launched), :ending(_)]
+      and without_wakers(Exec.calls) == [launched.command]
+  })
+}
