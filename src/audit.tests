@@ -3,8 +3,8 @@ import unix { FakeProcess }
 
 with Fs, Disk, Disks, FileInfo, FileControl = FakeDisk.new(), ProcessControl = FakeProcess.new()
 
-fn ending() -> Record {
-  :ending(Ended { time: Moment.epoch(), id: "00000000000002a", ending: :exited(3) })
+fn ending(code: Int = 3) -> Record {
+  :ending(Ended { time: Moment.epoch(), id: "00000000000002a", ending: :exited(code) })
 }
 
 const line = `{"event":"ending","time":"1970-01-01T00:00:00.000Z","id":"00000000000002a","ending":{"exited":3}}`
@@ -19,6 +19,55 @@ test "a torn line doesn't spoil the next record" {
   io.save("log", line[..9])
   append("log", ending())
   expect io.read_text("log") == "{line[..9]}\n{line}\n"
+}
+
+// Makes a log in which the next record's text ends this far past the end of a block of the disk.
+fn fill_log(overhang: Int) {
+  io.save("log", "x".repeat(4095 - line.size + overhang) + "\n")
+}
+
+// Adds the ending with this exit code while the disk fails, and returns whether that succeeded.
+fn append_on_failing_disk(code: Int, good_syncs: Int, can_remove: Bool) -> Bool {
+  Disk.syncs_before_failure = good_syncs
+  if not can_remove { Disk.truncate_and_reopen.answer_next(:failed(:other)) }
+  is_saved = {
+    append("log", ending(code))
+    true
+  } catch _ {
+    false
+  }
+
+  Disk.syncs_before_failure = none
+  is_saved
+}
+
+fn has_ending(code: Int) -> Bool {
+  io.read_text("log").lines().any(text => json.try_decode<Record>(text) == ending(code))
+}
+
+test "a saved record survives a power cut, whichever syncs failed before it" {
+  fill_log(each(-50, -3, -2, -1, 0, 1, 50, line.size))
+  var saved = List<Int>()
+  for code in 1..=2 {
+    if append_on_failing_disk(code, each(0..4), each(true, false)) { saved.push(code) }
+  }
+
+  append("log", ending(3))
+  Disk.restart(0)
+  expect has_ending(3) and saved.all(code => has_ending(code))
+}
+
+test "a saved record survives a power cut, wherever an earlier writer was killed" {
+  fill_log(each(-50, -3, -2, -1, 0, 1, 50, line.size))
+  Disk.snapshot_at = each(0..6)
+  append("log", ending(1))
+  with Fs, Disk, Disks, FileInfo, FileControl = Disk.at_snapshot(),
+      ProcessControl = FakeProcess.new() {
+    expect not append_on_failing_disk(2, good_syncs: 0, can_remove: true)
+    append("log", ending(3))
+    Disk.restart(0)
+    expect has_ending(3)
+  }
 }
 
 test "a record that can't be kept is a failure" {
