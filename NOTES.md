@@ -62,6 +62,8 @@
 - What the tool leaves running is killed. If the tool exited in time, that's logged, and the wrapper
   exits with 125.
 - A launch with no ending is shown as running while its wrapper lives, and as unfinished afterward.
+- A line of the log may end with spaces, up to 4 KB of them if its writer failed or was killed. A record
+  that the wrapper reported it couldn't save may still be there, and such a launch shows as unfinished.
 - A new log has mode 600, whatever the umask. A `check`, or a run with an invalid policy, isn't logged.
 - A launch or a refusal records the words as typed, the policy's path and SHA-256, the user's id and
   SUDO_UID. The last can be trusted only if sudo started the wrapper.

@@ -51,9 +51,14 @@ pub fn Ending.description(self) -> Text {
   }
 }
 
-// The record is on the disk when this returns.
+// If a sync fails and its bytes stay in the file, a block that they began never reaches the disk,
+// whatever is added to it and synced later. An older block is saved again by the next write to it.
+const block_size = 4096
+
+// The record is on the disk when this returns. Its newline is only added once its text is there, so
+// a log that ends with a newline is safe to add to.
 pub fn append(log: Path, record: Record) {
-  // It adds one line that reads as the record to that file, perhaps after a newline, and syncs it.
+  // It adds one line that reads as the record to that file, and syncs it.
   claim if succeeds {
     any io.Appender.sync(turn) returned _ {
       turn.file.name == log.display() and is_line_of(record, turn.added)
@@ -66,16 +71,39 @@ pub fn append(log: Path, record: Record) {
   set_private_umask()
   var turn = io.open_appender(log)
 
-  // A crash may have left part of a line. It stays, for a reviewer to see.
+  // A crash or a failing disk may have left part of a line. It stays, for a reviewer to see.
   is_torn = turn.size > 0 and turn.file.read_exact(turn.size - 1, 1) is not some(['\n'])
-  turn.add("{if is_torn { "\n" } else { "" }}{json.encode(record)}\n")
+  lead: Text = if is_torn { newline_in_next_block(turn.size) } else { "" }
+  text = lead + json.encode(record)
+  turn.add(text + padding_before_newline(turn.size + text.size))
+  turn.sync()
+
+  turn.add("\n")
   turn.sync()
 }
 
+// Ends a torn line, and leaves the block that it's in, which may be lost.
+fn newline_in_next_block(offset: Int) -> Text { " ".repeat((-offset).floor_mod(block_size)) + "\n" }
+
+// The newline's own sync may fail too. So it has to share a block with its text, which is saved,
+// and with the next record, which would save it again.
+fn padding_before_newline(offset: Int) -> Str {
+  if offset % block_size == 0 or (offset + 1) % block_size == 0 { "  " } else { "" }
+}
+
+// Before the record there may be the end of a torn line, and after it spaces.
 spec fn is_line_of(record: Record, added: [u8]) -> Bool {
-  added.last() == '\n'
-    and (json.spells(added[..added.size - 1], record)
-      or (added.size > 1 and added[0] == '\n' and json.spells(added[1..added.size - 1], record)))
+  any start in 0..added.size {
+    any end in start..added.size {
+      (start == 0 or is_line_end(added[..start]))
+        and json.spells(added[start..end], record)
+        and is_line_end(added[end..])
+    }
+  }
+}
+
+spec fn is_line_end(bytes: [u8]) -> Bool {
+  bytes.last() == '\n' and every byte in bytes[..bytes.size - 1] { byte == ' ' }
 }
 
 // The umask may be the requester's or the tool's, and could shut this user out of a new log.

@@ -18,7 +18,7 @@ test "each record gets a line" {
 test "a torn line doesn't spoil the next record" {
   io.save("log", line[..9])
   append("log", ending())
-  expect io.read_text("log") == "{line[..9]}\n{line}\n"
+  expect io.read_text("log") == "{line[..9].pad_end(4096)}\n{line}\n"
 }
 
 // Makes a log in which the next record's text ends this far past the end of a block of the disk.

@@ -113,9 +113,12 @@ spec fn running_ones_were_alive(entries: [Entry]) -> Bool {
 }
 
 fn History.add(edit self, line: [u8]) {
-  // Whatever audit.append wrote is read as that record.
+  // Whatever audit.append wrote is read as that record, with or without spaces after it.
   claim every record: Record {
-    if json.spells(line, record) { @records == old @records + [record] }
+    if json.spells(line, record)
+        or (line.first() == '{' and line.utf8() is not none and json.means(line, record)) {
+      @records == old @records + [record]
+    }
   }
 
   @line_count += 1
