@@ -14,7 +14,9 @@
 - **Are resource limits and ignored signals part of the "fixed environment"?** The tool inherits them.
   With `ulimit -f`, a requester can cut an export short at any byte, and a script that carries on is
   logged as exiting with 0. With SIGTERM ignored, the tool is killed without cleaning up. README.md
-  shows how a policy can fix them. The alternative is fields for limits, and refusing to run without them.
+  shows how a policy can fix them. But the wrapper's own file size limit can still keep an ending out of
+  the log, and leave its launch unfinished. The alternative is fields for limits, and refusing to run
+  without them.
 - **May the tool use the requester's terminal and streams?** It shares them. So what it prints bypasses
   the approved folders, and if it reads /dev/tty, as a prompt or a pager does, the requester can feed it
   input that no clause has seen. The alternative is to cut it off, and keep its output in a file.
