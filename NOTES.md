@@ -17,9 +17,9 @@
   shows how a policy can fix them. But the wrapper's own file size limit can still keep an ending out of
   the log, and leave its launch unfinished. The alternative is fields for limits, and refusing to run
   without them.
-- **May the tool use the requester's terminal and streams?** It shares them. So what it prints bypasses
-  the approved folders, and if it reads /dev/tty, as a prompt or a pager does, the requester can feed it
-  input that no clause has seen. The alternative is to cut it off, and keep its output in a file.
+- **May a requester who stops reading hold up the tool itself?** Once the pipes are full, the tool waits,
+  and may be logged as timed out. The alternative is to keep any amount of its output in memory or on
+  disk.
 - **May a path be a folder, or the approved folder itself?** It may. But a tool could follow a link
   inside it, or add a suffix and write /srv/exports.gpg. The alternative is a kind for files only.
 - **May a refusal say where a path leads?** It does, so a requester can learn names and link targets in
@@ -52,8 +52,12 @@
   Any operand or option's value there counts as a file's name, starting from `working_folder`. So a
   command with a relative one can't work in an approved folder. Paths within a script aren't seen.
 - A policy is invalid if `command` has a `--`, or ends with a described option that lacks its value.
-- The tool's input is empty. It shares the wrapper's output and error streams, and inherits its
-  resource limits and some of the signals that it was started ignoring. Core dumps are always off.
+- The tool's input is empty. It inherits the wrapper's resource limits and some of the signals that it
+  was started ignoring. Core dumps are always off.
+- The tool's output and error stay in order if the requester sends both to one place.
+- Once the ending is logged, `run` waits for the requester to read the rest, even after a timeout. After
+  a signal to stop, it waits only a second for each stream.
+- If a relay can't start, nothing is run or logged, and the exit code is 125.
 - At the time limit, or if the wrapper gets SIGINT, SIGTERM, SIGHUP or SIGQUIT, the tool gets SIGTERM,
   and SIGKILL 2 seconds later.
 - While a tool runs, or the log is being read or written, Ctrl-Z is ignored. A wrapper that's suspended

@@ -16,6 +16,7 @@ import ./meaning
 import ./policies { Policy }
 import ./real_paths
 import ./refusals { Refusal }
+import ./relays { Relays }
 import ./request_meaning { arguments_in, is_read_as }
 import ./requests
 import ./rewriting
@@ -23,11 +24,18 @@ import ./supervisor
 import ./waker
 
 // A tool is started only by supervisor.run, and at most once.
-claim never uses programs except [supervisor.run, waker.with_waker, waker.keep_parent_awake]
-claim before supervisor.run(_, _) { not supervisor.run called }
+claim never uses programs except [
+  supervisor.run,
+  waker.with_waker,
+  waker.keep_parent_awake,
+  relays.with_relays,
+  Relays.finish,
+]
+
+claim before supervisor.run(_, _, _) { not supervisor.run called }
 
 // A tool is started, and the log is locked, only in work that has a waker.
-claim before supervisor.run(_, _) inside waker.with_waker { waker.start returned _ }
+claim before supervisor.run(_, _, _) inside waker.with_waker { waker.start returned _ }
 claim before io.open_appender(_) inside waker.with_waker { waker.start returned _ }
 claim before io.File.lock(_) inside waker.with_waker { waker.start returned _ }
 
@@ -38,14 +46,14 @@ claim before io.open_to_write(_) { has_private_umask() }
 spec fn has_private_umask() -> Bool { ProcessControl.umask.calls.last()?.args.mask == 0o077 }
 
 // What runs is what the policy approved.
-claim before supervisor.run(policy, command) {
+claim before supervisor.run(policy, command, _) {
   any approved_command(judged_by, _) returned approved {
     identical(judged_by, policy) and approved == command
   }
 }
 
 // What runs is exactly what has been recorded.
-claim before supervisor.run(_, command) {
+claim before supervisor.run(_, command, _) {
   any audit.append(_, record) returned _ { record is :launch(logged) and logged.command == command }
 }
 
@@ -57,7 +65,7 @@ claim before audit.append(_, record) {
     :ending(ended) => audit.append.calls.size == 1 and any audit.append(_, first) returned _ {
       first is :launch(launched)
         and launched.id == ended.id
-        and any supervisor.run(_, command) returned ending {
+        and any supervisor.run(_, command, _) returned ending {
           command == launched.command and ending == ended.ending
         }
     }
@@ -92,6 +100,8 @@ type Action =
   | log(file: cli.File)
   // keep resuming the parent process (`run` and `log` start this themselves)
   | wake
+  // copy the input to `output` or `error` (`run` starts this itself)
+  | relay(stream: relays.Stream)
 
 Action is cli.Cli
 
@@ -117,6 +127,7 @@ fn main() -> u8 {
       waker.keep_parent_awake()
       0
     }
+    :relay(stream) => if relays.copy_input(stream) { 0 } else { exit_failed }
   } catch e {
     report(exit_failed, "{e}")
   }
@@ -241,7 +252,9 @@ fn run_request(policy_path: Path, words: [Text]) -> u8 {
   }
 
   record = Launch { time: Clock.now(), id: audit.new_run_id(), request, command }
-  waker.with_waker(() => handling_signals(() => launch(policy, record)))
+  waker.with_waker(() => {
+    relays.with_relays(streams => handling_signals(() => launch(policy, record, streams)))
+  })
 }
 
 spec fn is_this_submission(request: Submission, words: [Text]) -> Bool {
@@ -268,15 +281,24 @@ fn handling_signals<E>(work: fn() -> u8 fails E) -> u8 {
   exit_code
 }
 
-fn launch(policy: Policy, record: Launch) -> u8 {
+fn launch(policy: Policy, record: Launch, streams: Relays) -> u8 {
+  // The requester may never read, so the ending's record doesn't wait for that.
+  claim before Relays.finish(_) { audit.append.calls.size == 2 }
+
   log = policy.log_path()
   _mark = audit.mark_running(log, record.id)
   audit.append(log, :launch(record))
-  ending = supervisor.run(policy, record.command)
+  ending = supervisor.run(policy, record.command, streams)
     else return report(exit_failed, "the tool wasn't seen to end, so its launch stays unfinished")
   ended = Ended { time: Clock.now(), id: record.id, ending }
   tasks.uncanceled(forever, () => audit.append(log, :ending(ended))) catch e {
+    _ = streams.finish()
     return report(exit_failed, "the tool {ending.description()}, but that wasn't logged: {e}")
+  }
+
+  is_output_whole = streams.finish()
+  if not is_output_whole and ending is :exited(_) | :killed(_) {
+    return report(exit_failed, "the tool {ending.description()}, but some of its output was lost")
   }
 
   report_ending(ending)

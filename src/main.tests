@@ -129,18 +129,18 @@ fn logged(log: Str = log_file) -> List<audit.Record> {
 
 const waker_command: List<Text> = ["/proc/self/exe", "wake"]
 
-fn without_wakers(calls: [List<Text>]) -> List<List<Text>> {
-  calls.filter(call => call != waker_command)
+fn without_helpers(calls: [List<Text>]) -> List<List<Text>> {
+  calls.filter(call => call[0] != waker_command[0])
 }
 
 test "a permitted request is logged, run and logged again" with scenarios {
   with_machine(() => {
     Exec.register(tool, Script { code: 3 })
     expect run_command("SUDO_UID=1007 {run_march}") == CommandResult { exit_code: 3 }
-    expect without_wakers(Exec.calls).map(call => call.join(" ")) == [march_command]
+    expect without_helpers(Exec.calls).map(call => call.join(" ")) == [march_command]
 
     [:launch(launched), :ending(ended)] = logged() else panic("expected a launch and an ending")
-    expect launched.command == without_wakers(Exec.calls)[0]
+    expect launched.command == without_helpers(Exec.calls)[0]
     expect launched.request.words.join(" ") == "{march} -o inward/march.csv"
     expect launched.request.sudo_user == 1007 and launched.request.policy == "/here/policy"
     expect ended.id == launched.id and ended.ending == :exited(3)
@@ -161,7 +161,7 @@ test "a refused request is logged and isn't run, and a check is neither" with sc
     expect run_command(run_march.replace("run", "check")).exit_code == 0
     expect run_command("{run_march} -c").exit_code == 126
     expect logged() is [:refusal(Refused { clause: "6", reason: "--encrypt is required", .. })]
-    expect without_wakers(Exec.calls).is_empty()
+    expect without_helpers(Exec.calls).is_empty()
   })
 }
 
@@ -225,7 +225,7 @@ test "a launch that can't be logged doesn't happen" with scenarios {
   with_machine(() => {
     set_disk_fault(each(:full, :error))
     expect run_command(run_march).exit_code == 125
-    expect without_wakers(Exec.calls).is_empty()
+    expect without_helpers(Exec.calls).is_empty()
   })
 }
 
@@ -285,14 +285,38 @@ test "nothing is run or logged if the waker can't start" with scenarios {
     Exec.register(waker_command[0], Script { runnable: false })
     expect run_command(run_march).exit_code == 125
     expect run_command("{run_march} -c").exit_code == 125
-    expect without_wakers(Exec.calls).is_empty() and logged().is_empty()
+    expect without_helpers(Exec.calls).is_empty() and logged().is_empty()
+  })
+}
+
+test "nothing is run or logged if a relay can't start" with scenarios {
+  with_machine(() => {
+    Exec.register(waker_command[0], Script { runnable: false }, [each("output", "error")])
+    expect run_command(run_march).exit_code == 125
+    expect without_helpers(Exec.calls).is_empty() and logged().is_empty()
+  })
+}
+
+test "the ending is logged before a slow relay is waited for, and its failure is reported"
+    with scenarios {
+  with_machine(() => {
+    slow_failure = Script { steps: [:sleep(1h)], code: 125 }
+    Exec.register(waker_command[0], slow_failure, [each("output", "error")])
+    Exec.register(tool, Script { code: 3 })
+    wrapper = start_command(run_march)
+    wait(1s)
+    expect logged() is [:launch(_), :ending(Ended { ending: :exited(3), .. })]
+    expect wrapper.exit_code() is none
+
+    expect wrapper.wait_for_exit(1h) == 125
+    expect wrapper.stderr() == "approved: the tool exited with 3, but some of its output was lost\n"
   })
 }
 
 test "a tool that overran while the wrapper was suspended doesn't pass for a success"
     with scenarios {
   with_machine(() => {
-    Exec.register(waker_command[0], Script {})  // It dies at once.
+    Exec.register(waker_command[0], Script {}, ["wake"])  // It dies at once.
     Exec.register(tool, Script { steps: [:sleep(700s)] })
     wrapper = start_command(run_march)
     wait(1s)
@@ -336,11 +360,11 @@ test "a tool that can't start is logged as that" with scenarios {
 
 test "a start that may have happened isn't logged as a failure" with scenarios {
   with_machine(() => {
-    // The fault is for the tool's start, which comes after the waker's and after a write to the
-    // log.
+    // The fault is for the tool's start, which comes after the waker's and the two relays', and
+    // after a write to the log.
     set_disk_fault(:slow(1s))
     wrapper = start_command(run_march)
-    scenarios.wait_for(5m, () => Exec.calls == [waker_command])
+    scenarios.wait_for(5m, () => Exec.calls.size == 3)
     Exec.spawn.answer_next(each(:timed_out, :malformed))
     expect wrapper.wait_for_exit(5m) == 125
     expect logged() is [:launch(_)]
@@ -400,10 +424,10 @@ test "whatever fails, all that ran is in the log, and so is each ending that was
       if record is :ending(Ended { ending: :exited(0), .. }) { successes += 1 }
     }
 
-    expect without_wakers(Exec.calls).all(call => launched.has(call))
+    expect without_helpers(Exec.calls).all(call => launched.has(call))
     expect results.count(result => result.exit_code == 0)
       <= successes
-      <= without_wakers(Exec.calls).size
+      <= without_helpers(Exec.calls).size
     shown = run_command("log {log_file}").stdout
     expect shown.count(" run ") == launched.size and not shown.contains("NO LAUNCH")
   })
@@ -421,6 +445,6 @@ test "a record whose sync and removal both fail doesn't take the next launch wit
     expect run_command(run_march).exit_code == 0
     power_loss()
     expect logged() is [:launch(launched), :ending(_)]
-      and without_wakers(Exec.calls) == [launched.command]
+      and without_helpers(Exec.calls) == [launched.command]
   })
 }

@@ -5,13 +5,14 @@ import tasks
 import unix { ProcessControl }
 import ./audit { Ending }
 import ./policies { Policy }
+import ./relays { Relays }
 
 // The time between SIGTERM and SIGKILL.
 const grace = 2s
 
 // Returns none if the tool wasn't seen to end, as when it's stuck in the kernel and can't be
 // killed.
-pub fn run(policy: Policy, command: [Text]) -> Ending? {
+pub fn run(policy: Policy, command: [Text], streams: Relays) -> Ending? {
   claim exec.start.calls.size <= 1
 
   // A Command that has been rejected has no words, and doesn't start.
@@ -43,6 +44,11 @@ pub fn run(policy: Policy, command: [Text]) -> Ending? {
         not setting.unsets_ and setting.name == name and setting.value == value
       }
     }
+  }
+
+  // It prints only to the relays.
+  claim before exec.start(_, options) {
+    options.output is :conn(_) and options.error is :conn(_) | :same_as_output
   }
 
   // Neither it nor anything that it starts can turn core dumps on.
@@ -80,7 +86,7 @@ pub fn run(policy: Policy, command: [Text]) -> Ending? {
 
   _ = ProcessControl.umask(policy.umask_bits())
   deadline = Clock.monotonic() + policy.time_limit_seconds
-  match exec.start(exec.any_program(command[0], command[1..]), start_options(policy)) {
+  match exec.start(exec.any_program(command[0], command[1..]), start_options(policy, streams)) {
     :started(child) => wait(child, deadline)
     :not_runnable => :start_failed("it isn't a program")
     :failed(:canceled) => :interrupted
@@ -92,7 +98,7 @@ pub fn run(policy: Policy, command: [Text]) -> Ending? {
 
 spec fn was_stopped() -> Bool { exec.stop returned :exited(_) | :killed(_) }
 
-fn start_options(policy: Policy) -> exec.Start {
+fn start_options(policy: Policy, streams: Relays) -> exec.Start {
   // `*` leaves out the two that follow it.
   var settings: List<exec.EnvVar> = [
     exec.unset("*"),
@@ -105,8 +111,8 @@ fn start_options(policy: Policy) -> exec.Start {
 
   exec.Start {
     input: :discard,  // Input would be a part of the request that no clause had seen.
-    output: :inherit,
-    error: :inherit,
+    output: streams.tool_output(),
+    error: streams.tool_error(),
     folder: system.any_path(policy.working_folder),
     settings,
     limits: [exec.ResourceLimit { resource: :core, soft: 0, hard: 0 }],

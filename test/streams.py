@@ -1,15 +1,25 @@
 #!/usr/bin/env python3
 """The requester's streams and terminal can't feed the tool, or cut it short unnoticed."""
+import fcntl
 import os
 import pty
 import shutil
+import signal
 import socket
 import sys
+import termios
+from subprocess import DEVNULL, PIPE, STDOUT
 from harness import *
 
 
 def start_with(**options):
+    LOG.write_text("")
     return subprocess.Popen([PROGRAM, "run", "policy"], **options)
+
+
+def ending():
+    wait_until(lambda: LOG.read_text().count("\n") == 2)
+    return records()[1]["ending"]
 
 
 # A pager takes no commands from the requester.
@@ -36,3 +46,81 @@ for stream in [*pty.openpty(), sockets[0].fileno(), *named, *os.pipe()]:
         for name, flags in json.loads(Path("found").read_text()):
             expect((name[:5], flags), ("pipe:", os.O_WRONLY))
             assert name != os.readlink(f"/proc/self/fd/{stream}")
+
+# What's printed arrives as it comes, even part of a line, and even after a signal to the wrapper.
+write_policy("trap 'printf c; exit' TERM; sleep 50 & printf a; printf b >&2; wait")
+wrapper = start_with(stdout=PIPE, stderr=PIPE)
+expect((wrapper.stdout.read(1), wrapper.stderr.read(1)), (b"a", b"b"))
+wrapper.terminate()
+expect((wrapper.stdout.read(), wrapper.wait(20)), (b"c", -signal.SIGTERM))
+
+# Any bytes arrive unchanged, on both streams at once, even if those are set not to block.
+data = os.urandom(20_000_000)
+Path("data").write_bytes(data)
+write_policy("cat data & tail -c +2 data >&2; wait")
+for blocks in [True, False]:
+    set_mode = lambda: [os.set_blocking(n, blocks) for n in (1, 2)]
+    wrapper = start_with(stdout=PIPE, stderr=PIPE, preexec_fn=set_mode)
+    assert wrapper.communicate(timeout=60) == (data, data[1:])
+    expect(wrapper.returncode, 0)
+
+# Streams that go to one place stay in order.
+write_policy("for n in $(seq 500); do echo a; echo b >&2; done")
+expect(start_with(stdout=PIPE, stderr=STDOUT).communicate(timeout=20)[0], b"a\nb\n" * 500)
+
+# A file is written from the requester's position, which moves on.
+write_policy("printf b")
+with open("file", "wb", buffering=0) as file:
+    file.write(b"a")
+    expect(start_with(stdout=file).wait(20), 0)
+    file.write(b"c")
+expect(Path("file").read_text(), "abc")
+
+# A requester who doesn't read delays neither the time limit nor the record, and can still give up.
+write_policy("yes & yes >&2", time_limit_seconds=1)
+for stream in [os.pipe()[1], sockets[0], *pty.openpty()]:
+    wrapper = start_with(stdout=stream, stderr=stream)
+    try:
+        expect(ending(), "timed_out")
+    finally:
+        wrapper.kill()
+
+write_policy("yes", time_limit_seconds=1)
+wrapper = start_with(stdout=PIPE, stderr=DEVNULL)
+expect(ending(), "timed_out")
+wrapper.terminate()
+expect(wrapper.wait(20), -signal.SIGTERM)
+
+for number, name, other in [(1, "stdout", "stderr"), (2, "stderr", "stdout")]:
+    # What's unread at the ending still arrives.
+    write_policy(f"head -c 100000 data >&{number}")
+    wrapper = start_with(**{name: PIPE})
+    expect(ending(), {"exited": 0})
+    assert getattr(wrapper, name).read() == data[:100_000]
+    expect(wrapper.wait(20), 0)
+
+    # A stream that can't be written stops neither the tool nor the other stream.
+    write_policy(f"cat data >&{number} && echo done >&{3 - number} && exit 3")
+    reader, abandoned = os.pipe()
+    os.close(reader)
+    closed = {"preexec_fn": lambda: os.close(number)}
+    for broken in [{name: abandoned}, {name: open("/dev/full", "w")}, {name: open("file")}, closed]:
+        wrapper = start_with(**broken, **{other: PIPE})
+        expect(getattr(wrapper, other).readline(), b"done\n")
+        expect((wrapper.wait(20), ending()), (125, {"exited": 3}))
+    expect(start_with(**closed, **{other: DEVNULL}).wait(20), 125)
+
+
+def run_on_terminal(shell_line):
+    """Runs a shell that has a controlling terminal, and returns its exit code."""
+    _, terminal = pty.openpty()
+    control = lambda: fcntl.ioctl(0, termios.TIOCSCTTY, 0)
+    streams = dict.fromkeys(["stdin", "stdout", "stderr"], terminal)
+    shell = ["/bin/sh", "-c", shell_line]
+    return subprocess.call(shell, **streams, start_new_session=True, preexec_fn=control, timeout=20)
+
+
+# The time limit holds even if the terminal suspends a background job whenever it prints.
+write_policy("echo a; sleep 50", time_limit_seconds=1)
+job = 'stty tostop; set -m; "$PROGRAM" run policy 2>/dev/null &'
+expect(run_on_terminal(job + "until grep -q timed_out log; do sleep 0.1; done"), 0)
