@@ -124,3 +124,8 @@ def run_on_terminal(shell_line):
 write_policy("echo a; sleep 50", time_limit_seconds=1)
 job = 'stty tostop; set -m; "$PROGRAM" run policy 2>/dev/null &'
 expect(run_on_terminal(job + "until grep -q timed_out log; do sleep 0.1; done"), 0)
+
+# The requester can open /dev/tty, and the tool can't.
+OPEN_TERMINAL = "(true </dev/tty) || (true >/dev/tty) || exit 7"
+write_policy(OPEN_TERMINAL)
+expect((run_on_terminal(OPEN_TERMINAL), run_on_terminal('"$PROGRAM" run policy')), (0, 7))
