@@ -66,7 +66,8 @@
 - If the wrapper is held up anyway, a tool that it only sees to have ended after the limit is logged
   as `exited_late` or `killed_late`, and the wrapper exits with 124.
 - What the tool leaves running is killed. If the tool exited in time, that's logged, and the wrapper
-  exits with 125.
+  exits with 125. A child that the wrapper was started with is spared, but an orphan of that child's
+  is taken for the tool's.
 - A launch with no ending is shown as running while its wrapper lives, and as unfinished afterward.
 - A line of the log may end with spaces, up to 4 KB of them if its writer failed or was killed. A record
   that the wrapper reported it couldn't save may still be there, and such a launch shows as unfinished.

@@ -5,6 +5,6 @@ limits src/main.stet
   may read anything  // A request can name any path, and has to be resolved to be refused.
   may edit anything  // The policy says where the log is,
   may run anything   // and which program to run.
-  only src/supervisor, src/relays, src/waker may use programs
+  only src/supervisor, src/leftovers, src/relays, src/waker may use programs
   only src/supervisor, src/audit may use ProcessControl.umask
   only src/audit may use files except files.read

@@ -12,6 +12,7 @@ import ./command_lines { is_well_described, leaves_options_open, texts_in }
 import ./decisions
 import ./display
 import ./history
+import ./leftovers
 import ./meaning
 import ./policies { Policy }
 import ./real_paths
@@ -30,12 +31,13 @@ claim never uses programs except [
   waker.keep_parent_awake,
   relays.with_relays,
   Relays.finish,
+  leftovers.watch,
 ]
 
-claim before supervisor.run(_, _, _) { not supervisor.run called }
+claim before supervisor.run(_, _, _, _) { not supervisor.run called }
 
 // A tool is started, and the log is locked, only in work that has a waker.
-claim before supervisor.run(_, _, _) inside waker.with_waker { waker.start returned _ }
+claim before supervisor.run(_, _, _, _) inside waker.with_waker { waker.start returned _ }
 claim before io.open_appender(_) inside waker.with_waker { waker.start returned _ }
 claim before io.File.lock(_) inside waker.with_waker { waker.start returned _ }
 
@@ -46,14 +48,14 @@ claim before io.open_to_write(_) { has_private_umask() }
 spec fn has_private_umask() -> Bool { ProcessControl.umask.calls.last()?.args.mask == 0o077 }
 
 // What runs is what the policy approved.
-claim before supervisor.run(policy, command, _) {
+claim before supervisor.run(policy, command, _, _) {
   any approved_command(judged_by, _) returned approved {
     identical(judged_by, policy) and approved == command
   }
 }
 
 // What runs is exactly what has been recorded.
-claim before supervisor.run(_, command, _) {
+claim before supervisor.run(_, command, _, _) {
   any audit.append(_, record) returned _ { record is :launch(logged) and logged.command == command }
 }
 
@@ -65,7 +67,7 @@ claim before audit.append(_, record) {
     :ending(ended) => audit.append.calls.size == 1 and any audit.append(_, first) returned _ {
       first is :launch(launched)
         and launched.id == ended.id
-        and any supervisor.run(_, command, _) returned ending {
+        and any supervisor.run(_, command, _, _) returned ending {
           command == launched.command and ending == ended.ending
         }
     }
@@ -285,10 +287,11 @@ fn launch(policy: Policy, record: Launch, streams: Relays) -> u8 {
   // The requester may never read, so the ending's record doesn't wait for that.
   claim before Relays.finish(_) { audit.append.calls.size == 2 }
 
+  left = leftovers.watch() else return report(exit_failed, "the tool's processes can't be tracked")
   log = policy.log_path()
   _mark = audit.mark_running(log, record.id)
   audit.append(log, :launch(record))
-  ending = supervisor.run(policy, record.command, streams)
+  ending = supervisor.run(policy, record.command, streams, left)
     else return report(exit_failed, "the tool wasn't seen to end, so its launch stays unfinished")
   ended = Ended { time: Clock.now(), id: record.id, ending }
   tasks.uncanceled(forever, () => audit.append(log, :ending(ended))) catch e {

@@ -4,6 +4,7 @@ import system
 import tasks
 import unix { ProcessControl }
 import ./audit { Ending }
+import ./leftovers { Leftovers }
 import ./policies { Policy }
 import ./relays { Relays }
 
@@ -12,7 +13,7 @@ const grace = 2s
 
 // Returns none if the tool wasn't seen to end, as when it's stuck in the kernel and can't be
 // killed.
-pub fn run(policy: Policy, command: [Text], streams: Relays) -> Ending? {
+pub fn run(policy: Policy, command: [Text], streams: Relays, left: Leftovers) -> Ending? {
   claim exec.start.calls.size <= 1
 
   // A Command that has been rejected has no words, and doesn't start.
@@ -26,7 +27,7 @@ pub fn run(policy: Policy, command: [Text], streams: Relays) -> Ending? {
   claim before exec.start(_, options) {
     options.input is :discard
       and options.env.is_empty()
-      and options.group is :tree(_)
+      and options.group is :tree_until_exit
       and options.settings.has(exec.unset("*"))
       and options.settings.has(exec.unset("PATH"))
       and options.settings.has(exec.unset("STET_TREAT_AS_PRIVATE"))
@@ -60,9 +61,9 @@ pub fn run(policy: Policy, command: [Text], streams: Relays) -> Ending? {
   // An ending says how the tool was seen to end.
   claim match result {
     some(:exited(code)) =>
-      exec.wait_for_end returned :exited(code) and exec.wait_and_kill_leftovers returned some(false)
+      exec.wait_for_end returned :exited(code) and Leftovers.kill returned some(false)
     some(:left_processes(code)) =>
-      exec.wait_for_end returned :exited(code) and exec.wait_and_kill_leftovers returned some(true)
+      exec.wait_for_end returned :exited(code) and Leftovers.kill returned some(true)
     some(:exited_late(code)) => exec.wait_for_end returned :exited(code)
     some(:killed(signal) | :killed_late(signal)) => exec.wait_for_end returned :killed(signal)
     some(:timed_out) => was_stopped()
@@ -87,7 +88,7 @@ pub fn run(policy: Policy, command: [Text], streams: Relays) -> Ending? {
   _ = ProcessControl.umask(policy.umask_bits())
   deadline = Clock.monotonic() + policy.time_limit_seconds
   match exec.start(exec.any_program(command[0], command[1..]), start_options(policy, streams)) {
-    :started(child) => wait(child, deadline)
+    :started(child) => wait(child, deadline, left)
     :not_runnable => :start_failed("it isn't a program")
     :failed(:canceled) => :interrupted
     // It may have run for a moment, so we can't log that it didn't.
@@ -96,7 +97,9 @@ pub fn run(policy: Policy, command: [Text], streams: Relays) -> Ending? {
   }
 }
 
-spec fn was_stopped() -> Bool { exec.stop returned :exited(_) | :killed(_) }
+spec fn was_stopped() -> Bool {
+  (exec.stop returned :exited(_) | :killed(_)) and Leftovers.kill returned some(_)
+}
 
 fn start_options(policy: Policy, streams: Relays) -> exec.Start {
   // `*` leaves out the two that follow it.
@@ -116,21 +119,24 @@ fn start_options(policy: Policy, streams: Relays) -> exec.Start {
     folder: system.any_path(policy.working_folder),
     settings,
     limits: [exec.ResourceLimit { resource: :core, soft: 0, hard: 0 }],
-    group: :tree(0s),  // This catches even the descendants that leave its process group.
+    // This is a new session, which has no /dev/tty. Stopping the tool stops all its descendants.
+    group: :tree_until_exit,
   }
 }
 
-fn wait(child: exec.Child, deadline: MonotonicTime) -> Ending? {
+fn wait(child: exec.Child, deadline: MonotonicTime, left: Leftovers) -> Ending? {
   time_left = deadline - Clock.monotonic()
-  leftovers = tasks.limit_waits(time_left, () => exec.wait_and_kill_leftovers(child))
+  _ = tasks.limit_waits(time_left, () => Exec.wait_without_reaping(child))
 
   // After a pause, the wait may time out although the tool has already run to its end.
-  if leftovers is none and not Exec.has_ended(child) {
+  if not Exec.has_ended(child) {
     ending: Ending = if tasks.is_canceled() { :interrupted } else { :timed_out }
-    return if exec.stop(child, :term, grace) is :exited(_) | :killed(_) { ending } else { none }
+    stopped = exec.stop(child, :term, grace)
+    _ = try left.kill()  // It may have exited by itself just before the signal.
+    return if stopped is :exited(_) | :killed(_) { ending } else { none }
   }
 
-  left_processes = leftovers else try as_cleanup(() => exec.wait_and_kill_leftovers(child))
+  left_processes = try left.kill()
   status = as_cleanup(() => exec.wait_for_end(child))
 
   // If the wrapper was suspended, it can't tell how long ago the tool ended.

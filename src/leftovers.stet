@@ -1,0 +1,47 @@
+// Kills what a tool leaves running when it exits. Those processes become this program's children,
+// even if they've left the tool's session.
+import exec
+import tasks
+
+const interval = 5ms
+const time_to_die = 10s
+
+// The wrapper may have had children before the tool, as a shell gives it one for `> >(tee file)`.
+pub type Leftovers { bystanders: Set<Int> }
+
+// Call this before the tool starts.
+pub fn watch() -> Leftovers? {
+  if Exec.adopt_orphans() is not :done { return none }
+  (running, exited) = try orphans()
+  Leftovers { bystanders: running.union(exited) }
+}
+
+// Returns whether there were any, or none if they weren't all seen to end.
+pub fn Leftovers.kill(self) -> Bool? {
+  claim never uses Exec.spawn
+
+  tasks.uncanceled(time_to_die, () => {
+    // None of them is reaped, so a process id is never used again.
+    var settled = copy @bystanders, has_killed = false
+    loop {
+      // One that has just exited may have left a child that isn't listed yet.
+      (running, exited) = try orphans()
+      if settled.has_all(running) and settled.has_all(exited) { return has_killed }
+
+      settled.add_all(exited)
+      for pid in running.difference(@bystanders) {
+        _ = Exec.signal_adopted(pid, :kill)
+        has_killed = true
+      }
+
+      if tasks.sleep(interval) is not :woke { return none }
+    }
+  })
+}
+
+// Those that are running, and those that have exited.
+fn orphans() -> (Set<Int>, Set<Int>)? {
+  :ok(running) = Exec.adopted() else return none
+  :ok(exited) = Exec.unreaped() else return none
+  (Set.of(running), Set.of(exited))
+}
