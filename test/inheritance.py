@@ -1,6 +1,8 @@
 #!/usr/bin/env python3
 """The requester's resource limits and ignored signals don't reach the tool."""
 import resource
+import signal
+import sys
 from harness import *
 
 UNLIMITED = resource.RLIM_INFINITY
@@ -23,3 +25,57 @@ for size in [8192, 100, 0]:
     expect(run_after(limit).returncode, 0)
     expect((Path("export").stat().st_size, records()[1]["ending"]), (100_000, {"exited": 0}))
     expect((run_after(limit, "--refused").returncode, records()[0]["event"]), (126, "refusal"))
+
+
+def expect_nothing_ran(result, cause):
+    expect((cause, result.returncode, result.stdout, records()), (cause, 125, "", []))
+    assert cause in result.stderr, result.stderr
+
+
+def can_raise_hard_limits():
+    line = "ulimit -f 8; ulimit -f unlimited"
+    return subprocess.call(line, shell=True, stderr=subprocess.DEVNULL) == 0
+
+
+# Whichever limit the requester sets, the tool gets the standard one, or else doesn't run.
+for kind, name, standard, lower, higher in [
+    (resource.RLIMIT_FSIZE, "file size", UNLIMITED, 1 << 20, None),
+    (resource.RLIMIT_CPU, "CPU time", UNLIMITED, 100, None),
+    (resource.RLIMIT_DATA, "data", UNLIMITED, 1 << 60, None),
+    (resource.RLIMIT_AS, "address space", UNLIMITED, 1 << 60, None),  # more than a machine has
+    (resource.RLIMIT_NOFILE, "open files", 1024, 1023, 2000),
+    (resource.RLIMIT_STACK, "stack", 8 << 20, 1 << 20, 16 << 20),
+]:
+    show = f"import resource; print(resource.getrlimit({kind})[0])"
+    write_policy("", command=[sys.executable, "-c", show])
+    most = higher or UNLIMITED
+    for soft, hard in [(lower, most), (lower, standard), (most, most), (lower, lower)]:
+        result = run_after(limiting(kind, soft, hard))
+        if hard == lower and not can_raise_hard_limits():
+            expect_nothing_ran(result, name)
+        else:
+            expect((name, result.returncode, result.stdout), (name, 0, f"{standard}\n"))
+        expect(run_after(limiting(kind, soft, hard), "--refused").returncode, 126)
+
+
+def ignoring(number):
+    def prepare():
+        signal.signal(number, signal.SIG_IGN)
+        signal.pthread_sigmask(signal.SIG_BLOCK, [number])
+
+    return prepare
+
+
+# Whichever signal the requester ignores and blocks, the tool does neither, or else doesn't run.
+# It does run with those that nohup, shells and interpreters ignore.
+USUAL = "HUP INT QUIT PIPE CHLD TSTP TTIN TTOU XFSZ".split()
+ALL_BITS = sum(1 << (number - 1) for number in signal.valid_signals())
+write_policy("", command=["/bin/grep", "-E", "^Sig(Ign|Blk)", "/proc/self/status"])
+for number in signal.valid_signals() - {signal.SIGKILL, signal.SIGSTOP}:
+    name = f"RT{number - signal.SIGRTMIN}" if number >= signal.SIGRTMIN else number.name[3:]
+    result = run_after(ignoring(number))
+    if name in USUAL:
+        masks = [int(mask, 16) & ALL_BITS for mask in result.stdout.split()[1::2]]
+        expect((name, result.returncode, masks), (name, 0, [0, 0]))
+    else:
+        expect_nothing_ran(result, f"SIG{name} ")
