@@ -11,12 +11,9 @@
   swallow the request's first. The alternative is to have every fixed word described.
 - **May requesters write in the approved folders?** We assume not, since they could then redirect a
   path after it's checked. Such a path is refused unless its clause says `"shared": true`.
-- **Are resource limits and ignored signals part of the "fixed environment"?** The tool inherits them.
-  With `ulimit -f`, a requester can cut an export short at any byte, and a script that carries on is
-  logged as exiting with 0. With SIGTERM ignored, the tool is killed without cleaning up. README.md
-  shows how a policy can fix them. But the wrapper's own file size limit can still keep an ending out of
-  the log, and leave its launch unfinished. The alternative is fields for limits, and refusing to run
-  without them.
+- **Do signals 32 and 33 count as ignored signals?** We assume not, so the tool may inherit them ignored.
+  The C library keeps them for itself, and ignores them in whatever `system` or `posix_spawn` starts. The
+  wrapper can't restore them, so the alternative is to run nothing for such callers.
 - **May a requester who stops reading hold up the tool itself?** Once the pipes are full, the tool waits,
   and may be logged as timed out. The alternative is to keep any amount of its output in memory or on
   disk.
@@ -52,8 +49,11 @@
   Any operand or option's value there counts as a file's name, starting from `working_folder`. So a
   command with a relative one can't work in an approved folder. Paths within a script aren't seen.
 - A policy is invalid if `command` has a `--`, or ends with a described option that lacks its value.
-- The tool's input is empty. It inherits the wrapper's resource limits and some of the signals that it
-  was started ignoring. Core dumps are always off.
+- The tool's input is empty, and core dumps are always off.
+- A requester may be ignoring SIGHUP, SIGINT, SIGQUIT, SIGPIPE, SIGCHLD, SIGTSTP, SIGTTIN, SIGTTOU or
+  SIGXFSZ. Any other ignored signal stops a permitted request, as a hard limit that can't be raised
+  does, and nothing is logged. A refusal is still logged, if it fits.
+- With less than about 70 MB of data or address space, the wrapper itself can't start, and exits with 102.
 - The tool's output and error stay in order if the requester sends both to one place.
 - Once the ending is logged, `run` waits for the requester to read the rest, even after a timeout. After
   a signal to stop, it waits only a second for each stream.

@@ -12,6 +12,7 @@ import ./command_lines { is_well_described, leaves_options_open, texts_in }
 import ./decisions
 import ./display
 import ./history
+import ./inheritance { Limit }
 import ./leftovers
 import ./meaning
 import ./policies { Policy }
@@ -46,6 +47,28 @@ claim before io.open_appender(_) { has_private_umask() }
 claim before io.open_to_write(_) { has_private_umask() }
 
 spec fn has_private_umask() -> Bool { ProcessControl.umask.calls.last()?.args.mask == 0o077 }
+
+// A tool is started only once the limits that it inherits have been set, and never to other values.
+claim before supervisor.run(_, _, _, _) {
+  was_set(:file_size)
+    and was_set(:cpu)
+    and was_set(:heap)
+    and was_set(:memory)
+    and was_set(:files)
+    and was_set(:stack)
+}
+
+claim before ProcessControl.set_resource_limit(resource, soft, _) {
+  soft == match resource {
+    :files => 1024
+    :stack => 8 * 1024 * 1024
+    else => unix.unlimited
+  }
+}
+
+spec fn was_set(resource: unix.Resource) -> Bool {
+  ProcessControl.set_resource_limit(resource, _, _) returned :done
+}
 
 // What runs is what the policy approved.
 claim before supervisor.run(policy, command, _, _) {
@@ -248,11 +271,13 @@ fn run_request(policy_path: Path, words: [Text]) -> u8 {
   }
 
   command = approved_command(policy, words) catch refusal {
+    _ = Limit.file_size.try_set()  // If the limit stays, the record may still fit.
     refused = Refused { time: Clock.now(), request, clause: refusal.clause, reason: refusal.reason }
     waker.with_waker(() => audit.append(policy.log_path(), :refusal(refused)))
     return report_refusal(refusal)
   }
 
+  inheritance.reset()
   record = Launch { time: Clock.now(), id: audit.new_run_id(), request, command }
   waker.with_waker(() => {
     relays.with_relays(streams => handling_signals(() => launch(policy, record, streams)))

@@ -16,9 +16,13 @@ const march = "-f 2026-03-01 -t 2026-03-31"
 const march_command =
   "/opt/bank/export --from=2026-03-01 --to=2026-03-31 --output=/srv/exports/march.csv"
 
+const status_file = "/proc/self/status"
+const status = "Name:\tapproved\nSigIgn:\t0000000000000000\n"
+
 fn with_machine(scene: fn()) {
   files: List<(Str, [u8])> = [
     ("policy", example),
+    (status_file, status),
     ("/srv/exports/old.csv", []),
     ("/srv/secret", []),
   ]
@@ -175,7 +179,7 @@ test "a record says who asked for what, under which policy, and when" with scena
   scenarios.run(
     main,
     autostart: false,
-    files: [("/reviewed", tiny_policy)],
+    files: [("/reviewed", tiny_policy), (status_file, status)],
     other_programs: _ => main(),
     () => {
       main_host().run_function(() => file_details.make_symlink("/reviewed", "policy"))
@@ -286,6 +290,22 @@ test "nothing is run or logged if the waker can't start" with scenarios {
     expect run_command(run_march).exit_code == 125
     expect run_command("{run_march} -c").exit_code == 125
     expect without_helpers(Exec.calls).is_empty() and logged().is_empty()
+  })
+}
+
+test "nothing is run or logged if the tool might ignore a signal" with scenarios {
+  (mask, reason) = each(
+    ("0000000000004007", "SIGTERM is ignored"),
+    ("8000000000000000", "SIGRT30 is ignored"),
+    ("", "the system doesn't say which signals are ignored"),
+  )
+  with_machine(() => {
+    write_file(status_file, status.replace("0000000000000000", mask))
+    expect run_command(run_march)
+      == CommandResult { exit_code: 125, stderr: "approved: the tool wasn't run: {reason}\n" }
+    expect Exec.calls.is_empty() and logged().is_empty()
+    expect run_command(run_march.replace("run", "check")).exit_code == 0
+    expect run_command("{run_march} -c").exit_code == 126
   })
 }
 

@@ -1,5 +1,6 @@
 #!/usr/bin/env python3
 """The requester's resource limits and ignored signals don't reach the tool."""
+import os
 import resource
 import signal
 import sys
@@ -42,7 +43,6 @@ for kind, name, standard, lower, higher in [
     (resource.RLIMIT_FSIZE, "file size", UNLIMITED, 1 << 20, None),
     (resource.RLIMIT_CPU, "CPU time", UNLIMITED, 100, None),
     (resource.RLIMIT_DATA, "data", UNLIMITED, 1 << 60, None),
-    (resource.RLIMIT_AS, "address space", UNLIMITED, 1 << 60, None),  # more than a machine has
     (resource.RLIMIT_NOFILE, "open files", 1024, 1023, 2000),
     (resource.RLIMIT_STACK, "stack", 8 << 20, 1 << 20, 16 << 20),
 ]:
@@ -79,3 +79,7 @@ for number in signal.valid_signals() - {signal.SIGKILL, signal.SIGSTOP}:
         expect((name, result.returncode, masks), (name, 0, [0, 0]))
     else:
         expect_nothing_ran(result, f"SIG{name} ")
+
+# nohup and a background job work, even from system(3), which ignores the C library's own signals.
+write_policy("exit 7")
+expect(os.system('nohup "$PROGRAM" run policy >/dev/null 2>&1 & wait $!') >> 8, 7)
