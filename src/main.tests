@@ -122,6 +122,16 @@ test "a fixed word that only looks like a path doesn't make a policy invalid" wi
   })
 }
 
+test "a fixed --format=json can't get customer names past clause 7" with scenarios {
+  with_machine(() => {
+    write_file("policy", example.replace(`/export"`, `/export", "--format=json"`))
+    expect run_command("check policy {march} -ceo inward/a") == CommandResult {
+      exit_code: 125,
+      stderr: "approved: invalid policy: the command's \"--format=json\" spells the option --format\n",
+    }
+  })
+}
+
 const tool = "/opt/bank/export"
 const run_march = "run policy -f 2026-03-01 -t 2026-03-31 -o inward/march.csv"
 const log_file = "/var/log/approved/export.jsonl"
