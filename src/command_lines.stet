@@ -122,6 +122,22 @@ pub spec fn leaves_options_open(options: [Option], fixed: [Text]) -> Bool {
     }
 }
 
+// Whether each of a policy's fixed words leaves every described option to the request.
+pub spec fn spells_no_option(options: [Option], fixed: [Text]) -> Bool {
+  every word in fixed {
+    every option in options { not may_spell(word, option) }
+  }
+}
+
+// An ambiguous abbreviation counts for each option that it fits.
+pub spec fn may_spell(word: Str, option: Option) -> Bool {
+  match word.bytes {
+    ['-', '-', ..] => has_name_beginning(option, word.cut('=').0)
+    ['-', letter, ..] => letter <= 127 and has_name(option, ['-', letter])
+    else => false
+  }
+}
+
 // What the proofs need of a description: no two options share a name, and each name can be typed.
 pub spec fn is_well_described(options: [Option]) -> Bool {
   (every option in options { is_well_named(option) }) and every later, option in options {

@@ -8,7 +8,7 @@ import system
 import tasks
 import unix { Process }
 import ./audit { Ended, Ending, Launch, Refused, Submission }
-import ./command_lines { is_well_described, leaves_options_open, texts_in }
+import ./command_lines { is_well_described, leaves_options_open, spells_no_option, texts_in }
 import ./decisions
 import ./display
 import ./history
@@ -162,6 +162,7 @@ fn main() -> u8 {
 fn approved_command(policy: Policy, words: [Text]) -> List<Text> {
   proved require is_well_described(policy.options)
   proved require leaves_options_open(policy.options, policy.command)
+  proved require spells_no_option(policy.options, policy.command)
 
   // The tool reads the words after the policy's command as just the request that was permitted.
   claim if succeeds {

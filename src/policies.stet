@@ -4,7 +4,7 @@ import json { Json }
 import system
 import time
 import ./clauses { Clause }
-import ./command_lines { is_well_described, leaves_options_open }
+import ./command_lines { is_well_described, leaves_options_open, spells_no_option }
 import ./options { Kind, Option, is_operand, takes_next_word }
 import ./real_paths
 import ./refusals { StandingClause }
@@ -41,6 +41,7 @@ pub InvalidPolicy is Shown {
 pub fn load(source: [u8], path: Text) -> Policy {
   claim if succeeds { is_well_described(result.options) }
   claim if succeeds { leaves_options_open(result.options, result.command) }
+  claim if succeeds { spells_no_option(result.options, result.command) }
 
   policy = parse(source)
   var own_files: List<Text> = [path, policy.log]
