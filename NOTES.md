@@ -6,9 +6,6 @@
   that fixes the policy's path.
 - **How does the tool read its options?** We assume that it follows `getopt_long`, and that the
   order of different options means nothing to it.
-- **Should clauses judge the fixed words in `command`?** They don't, so a fixed `--format=json` doesn't
-  bring a clause about json into force. And a last word that takes a value, but isn't described, would
-  swallow the request's first. The alternative is to have every fixed word described.
 - **May requesters write in the approved folders?** We assume not, since they could then redirect a
   path after it's checked. Such a path is refused unless its clause says `"shared": true`.
 - **Do signals 32 and 33 count as ignored signals?** We assume not, so the tool may inherit them ignored.
@@ -48,7 +45,7 @@
 - A policy is invalid if an approved folder holds the policy, the log or a file named in `command`.
   Any operand or option's value there counts as a file's name, starting from `working_folder`. So a
   command with a relative one can't work in an approved folder. Paths within a script aren't seen.
-- A policy is invalid if `command` has a `--`, or ends with a described option that lacks its value.
+- A fixed word that could abbreviate several described options makes a policy invalid too.
 - The tool's input is empty, and core dumps are always off.
 - A requester may be ignoring SIGHUP, SIGINT, SIGQUIT, SIGPIPE, SIGCHLD, SIGTSTP, SIGTTIN, SIGTTOU or
   SIGXFSZ. Any other ignored signal stops a permitted request, as a hard limit that can't be raised

@@ -26,6 +26,14 @@ fn Option.is_abbreviated(self, word: Str) -> Bool {
   @name.starts_with(word) or @aliases.any(alias => alias.starts_with(word))
 }
 
+// Whether the word is --name, --name=value or -x..., for a name or an abbreviation of this option.
+pub fn Option.begins(self, word: Str) -> Bool {
+  claim result == command_lines.may_spell(word, self)
+
+  if word.starts_with("--") { return @is_abbreviated(word.cut('=').0) }
+  word.starts_with("-") and word.get(1) is some(0..=127) and @is_spelled(word[..2])
+}
+
 // Returns the position of the option that a long name, or an abbreviation of one, stands for.
 fn find_long(options: [Option], word: Str) -> Size {
   // Nothing is guessed: the word is one of the option's names, or begins no other option's.
@@ -104,15 +112,6 @@ pub fn scan(options: [Option], words: [Text]) -> List<Use> {
   }
 
   take scanner.found
-}
-
-// Whether the word ends with an option that's still to be given its value.
-pub fn takes_next_word(options: [Option], word: Str) -> Bool {
-  claim result == (read_word(options, unread(options), word)?.awaiting is not none)
-
-  var scanner = Scanner { options }
-  scanner.add(word) catch _ { return false }
-  scanner.awaiting is not none
 }
 
 fn Scanner.add(edit self, word: Str) {

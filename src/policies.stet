@@ -5,7 +5,7 @@ import system
 import time
 import ./clauses { Clause }
 import ./command_lines { is_well_described, leaves_options_open, spells_no_option }
-import ./options { Kind, Option, is_operand, takes_next_word }
+import ./options { Kind, Option, is_operand }
 import ./real_paths
 import ./refusals { StandingClause }
 import ./requests { is_exact_word }
@@ -146,10 +146,13 @@ fn check_options(described: [Option]) {
 
 fn check_fixed_words(described: [Option], command: [Text]) {
   claim if succeeds { leaves_options_open(described, command) }
+  claim if succeeds { spells_no_option(described, command) }
 
   insist(command.all(word => word != "--"), "after the command's --, options would be operands")
-  if command.last() is some(word) {
-    insist(not takes_next_word(described, word), "the command's {word} needs a value")
+  for word in command {
+    if described.first_where(option => option.begins(word)) is some(spelled) {
+      fail InvalidPolicy { reason: "the command's \"{word}\" spells the option {spelled.name}" }
+    }
   }
 }
 

@@ -58,10 +58,24 @@ test "fixed words can't make the tool misread the request" {
   expect parse(with_fixed_words(words)) fails InvalidPolicy { .. }
 }
 
-test "fixed words may be whole options, or ones that aren't described" {
-  words =
-    each<List<Text>>(["--format", "csv"], ["--format=csv"], ["-n5"], ["-e"], ["--quiet"], ["-"])
-  expect parse(with_fixed_words(words)).command[1..] == words
+test "a fixed word can't spell a described option" {
+  (word, name) = each(
+    ("--format", "--format"),
+    ("--form=", "--format"),
+    ("--sin=2026-01-01", "--from"),
+    ("--f", "--from"),
+    ("--encrypt=no", "--encrypt"),
+    ("-n5", "--limit"),
+    ("-eé", "--encrypt"),
+    ("-c", "--customer-names"),
+  )
+  reason = "the command's \"{word}\" spells the option {name}"
+  expect parse(with_fixed_words([word, "monthly"])) fails InvalidPolicy { reason }
+}
+
+test "other fixed words are accepted" {
+  word = each("--quiet", "--formatter=plain", "--x=--format", "format", "-ve", "-é", "-", "")
+  expect parse(with_fixed_words([word])).command[1..] == [word]
 }
 
 test "a damaged policy doesn't panic" (position: u16, byte: u8) {
@@ -107,7 +121,7 @@ test "a file in an approved folder is noticed, however the command names it"
     ("/opt", "link/"),
     ("/opt/link", ""),
   )
-  option = each("", "--config=", "-c", "-vc", "CONFIG=")
+  option = each("", "--config=", "-k", "-vc", "CONFIG=")
   file = each("exports/a=b", "exports.conf")
   word = "{option}{way}{file}"
   if file.starts_with("exports/") {
