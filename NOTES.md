@@ -14,8 +14,6 @@
 - **May a requester who stops reading hold up the tool itself?** Once the pipes are full, the tool waits,
   and may be logged as timed out. The alternative is to keep any amount of its output in memory or on
   disk.
-- **May a path be a folder, or the approved folder itself?** It may. But a tool could follow a link
-  inside it, or add a suffix and write /srv/exports.gpg. The alternative is a kind for files only.
 - **May a refusal say where a path leads?** It does, so a requester can learn names and link targets in
   folders that only the wrapper's user can enter. The alternative is to tell only the log.
 
@@ -42,6 +40,7 @@
 - A relative path starts from the requester's folder. Only its last name may be missing. A link to
   nothing is judged by its target, and a file with a second hard link is refused.
 - If a path is a folder, what's inside it isn't examined.
+- An approved folder's own path is refused unless there's a folder there, even with `allow_folders`.
 - A policy is invalid if an approved folder holds the policy, the log or a file named in `command`.
   Any operand or option's value there counts as a file's name, starting from `working_folder`. So a
   command with a relative one can't work in an approved folder. Paths within a script aren't seen.

@@ -61,9 +61,22 @@ test "one option can give both ends of a period" {
 
 test "each path has to be in a folder, and not just begin with its name" {
   rule = `{"rule": "folders", "option": "FILE", "folders": ["/a/out", "/b"]}`
-  expect objection_to(rule, "/a/out /a/out/x/y /b/z") is none
-  path = each("/a/outside", "/a", "/", "/c/a/out")
+  expect objection_to(rule, "/a/out/x/y /b/z") is none
+  path = each("/a/outside", "/a/out", "/a", "/", "/c/a/out")
   expect objection_to(rule, "/b/z {path}") == "FILE {path} is outside the approved folders"
+}
+
+test "a folder needs allow_folders, which is independent of shared, and nothing special passes" {
+  (shared, allow_folders) = (each(false, true), each(false, true))
+  rule = Rule.folders(Folders { option: "FILE", folders: ["/folder"], shared, allow_folders })
+  expect rule.objection(sample_request("/folder/file")) is none
+  expect (rule.objection(sample_request(each("/folder", "/folder/folder"))) is none)
+    == allow_folders
+  expect (rule.objection(sample_request("/folder/exposed-folder")) is none)
+    == (allow_folders and shared)
+
+  wanted = if allow_folders { "a regular file or a folder" } else { "a regular file" }
+  expect rule.objection(sample_request("/folder/special")) == "FILE /folder/special isn't {wanted}"
 }
 
 test "an exposed path needs a folder that's approved as shared" {

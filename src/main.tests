@@ -66,14 +66,13 @@ test "a refusal names its clause" with scenarios {
   })
 }
 
-test "neither a folder nor a FIFO passes as a file" with scenarios {
+// The simulated disk can't resolve a FIFO's path, so test/paths.py tries that.
+test "a folder doesn't pass as a file" with scenarios {
   (path, message) = each(
     ("/srv/exports", "2b: --output /srv/exports isn't a regular file"),
-    ("inward/fifo", "2b: --output /srv/exports/fifo isn't a regular file"),
     ("inward/new/", "bad-path: --output: inward/new/ names a folder that doesn't exist"),
   )
   with_machine(() => {
-    main_host().run_function(() => file_details.make_pipe("/srv/exports/fifo", 0o600))
     expect run_command("check policy {march} -o {path}")
       == CommandResult { exit_code: 126, stderr: "approved: refused by clause {message}\n" }
   })

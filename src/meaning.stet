@@ -2,6 +2,7 @@
 // it mustn't call that code.
 import time { Date }
 import ./clauses { Clause, Dates, Folders, Rule }
+import ./real_paths { RealPath }
 import ./requests { Argument, Request, Value }
 
 pub spec fn is_permitted(policy: [Clause], request: Request) -> Bool {
@@ -56,7 +57,8 @@ pub spec fn holds(rule: Rule, given: [Argument]) -> Bool {
     :folders(folders) => every each in given {
       if each.name == folders.option {
         each.value is :path(path)
-          and is_inside(path.text, folders)
+          and is_inside(path, folders)
+          and is_of_approved_kind(path, folders)
           and (folders.shared or not path.is_exposed)
       }
     }
@@ -86,16 +88,27 @@ pub spec fn span_fits(dates: Dates, first: Date, last: Date) -> Bool {
     and days <= (dates.max_days else days)
 }
 
-pub spec fn is_inside(path: Str, rule: Folders) -> Bool {
+pub spec fn is_inside(path: RealPath, rule: Folders) -> Bool {
   any folder in rule.folders {
-    path == folder or path.bytes.starts_with(folder.bytes + ['/'])
+    (path.text == folder and path.kind is :folder)
+      or path.text.bytes.starts_with(folder.bytes + ['/'])
+  }
+}
+
+spec fn is_of_approved_kind(path: RealPath, rule: Folders) -> Bool {
+  match path.kind {
+    :file => true
+    :folder => rule.allow_folders
+    :special => false
   }
 }
 
 pub spec fn is_listed(value: Value, policy: [Clause]) -> Bool {
   match value {
     :path(path) => any clause in policy {
-      clause.rule.value is :folders(folders) and is_inside(path.text, folders)
+      clause.rule.value is :folders(folders)
+        and is_inside(path, folders)
+        and is_of_approved_kind(path, folders)
     }
     :date(day) => any clause in policy {
       clause.rule.value is :dates(dates)

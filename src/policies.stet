@@ -80,7 +80,7 @@ fn possible_paths(word: Str) -> List<Text> {
 
 // A word of the command needn't be a path that can be opened.
 fn real_path_if_any(path: Str) -> Text? {
-  real_paths.follow(path) catch io.Error {
+  real_paths.follow(path, allows_new_folder: true) catch io.Error {
     reason: :missing | :denied | :not_folder | :invalid,
     ..,
   } {

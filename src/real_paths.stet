@@ -8,7 +8,13 @@ import unix { Metadata, Process }
 //
 // It's exposed if another user could put a link in its way after we've looked, and before the tool
 // opens it.
-pub data RealPath { text: Text, is_exposed: Bool = false } where text.starts_with("/")
+pub data RealPath { text: Text, kind: PathKind = :file, is_exposed: Bool = false }
+  where text.starts_with("/")
+
+pub type PathKind =
+  | file  // a regular one, or a name that's free
+  | folder
+  | special  // a FIFO, a socket or a device
 
 pub data Unresolved { reason: Text }
 
@@ -21,11 +27,16 @@ pub fn resolve(text: Str) -> RealPath {
   inspect(follow(text)) catch io.Error(e) { fail Unresolved { reason: "{e.unquoted()}" } }
 }
 
-// Like realpath(3), but the last name may be missing, as that of a file to be created is.
-pub fn follow(text: Str) -> Text {
+// Like realpath(3), but the last name may be missing, as that of a file to be created is. Only with
+// `allows_new_folder` may a slash follow a missing name.
+pub fn follow(text: Str, allows_new_folder: Bool = false) -> Text {
   var path: Text = text
   for _ in 0..=max_links {
     if existing_path(path) is some(real) { return real }
+    if path.ends_with("/") and not allows_new_folder {
+      fail Unresolved { reason: "{path} names a folder that doesn't exist" }
+    }
+
     (parent, name) = split_last(path)
     folder = io.real_path(system.any_path(parent))
     entry = join(folder, name)
@@ -85,7 +96,13 @@ fn inspect(path: Str) -> RealPath {
     }
   }
 
-  RealPath { text: path, is_exposed }
+  RealPath { text: path, kind: kind_of(entry?.kind), is_exposed }
+}
+
+table kind_of(found: system.FileKind?) -> PathKind {
+  none or some(:file) => :file
+  some(:folder)       => :folder
+  else                => :special
 }
 
 // Whether anyone but root and this user decides what a name in the folder is. `entry` is what has

@@ -16,14 +16,22 @@ test "every spelling of a path resolves to the same one" {
   make_tree()
   folder = each("/srv/out", "//srv/./out/", "../srv/out", "/../srv/out/deep/..", "shortcut/..")
   name = each("old.csv", "new.csv", "deep")
-  expect resolve("{folder}/{name}") == RealPath { text: "/srv/out/{name}" }
+  kind: PathKind = if name == "deep" { :folder } else { :file }
+  expect resolve("{folder}/{name}") == RealPath { text: "/srv/out/{name}", kind }
 }
 
-test "a new name may be bare, in the root, or end with a slash" {
+test "a new name may be bare, or in the root" {
   expect resolve("new").text == "/here/new"
-  expect resolve("new//").text == "/here/new"
   expect resolve("/new").text == "/new"
   expect resolve("/").text == "/"
+}
+
+test "a missing name that's followed by a slash isn't taken for a file" {
+  file_details.make_symlink("new", "plain")
+  file_details.make_symlink("new/", "slashed")
+  path = each("new/", "new//", "plain/", "slashed")
+  expect resolve(path) fails Unresolved { .. }
+  expect follow(path, allows_new_folder: true) == "/here/new"
 }
 
 test "a link to nothing resolves to the file that writing would create" {

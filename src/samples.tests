@@ -1,6 +1,6 @@
 // An export tool for tests that need no files.
 import ./options { Option }
-import ./real_paths { RealPath }
+import ./real_paths { PathKind, RealPath }
 import ./requests { Request }
 
 const tool: List<Option> = [
@@ -14,8 +14,12 @@ const tool: List<Option> = [
   Option { name: "FILE", kind: :path, repeats: true },
 ]
 
-// Paths are taken as they're written, and are exposed if they say so.
+// Paths are taken as they're written, and are exposed, folders or special if they say so.
 pub fn sample_request(line: Str) -> Request {
   words = line.words().map(word => "{word}")
-  requests.parse(tool, words, text => RealPath { text, is_exposed: text.contains("exposed") })
+  requests.parse(tool, words, text => RealPath {
+    text,
+    kind: PathKind.all.first_where(kind => text.ends_with(kind.name)) else :file,
+    is_exposed: text.contains("exposed"),
+  })
 }

@@ -15,13 +15,13 @@ for link, target in [("in", "out/deep"), ("out/up", "../outside"), ("out/bait", 
 # We don't know who can write above this script's folder, so it's approved as shared.
 operand = {"name": "FILE", "kind": "path"}
 clause = {"id": "1", "rule": "folders", "option": "FILE", "folders": [str(OUT)]}
-write_policy(ECHO, options=[operand], clauses=[clause | {"shared": True}])
+write_policy(ECHO, options=[operand], clauses=[clause | {"shared": True, "allow_folders": True}])
 
 starts = ["out", "in", "outside", f"/proc/self/root{OUT}"]
 for names in itertools.product(starts, [".", "..", "up", "deep"], ["", "..", "new", "bait", "up"]):
     path = "/".join(names)
     real = Path(os.path.realpath(path))
-    can_be_opened = os.path.isdir(os.path.dirname(path.rstrip("/")))
+    can_be_opened = os.path.isdir(os.path.dirname(path))
     is_approved = can_be_opened and real.is_relative_to(OUT)
     expect((path, executed(path)), (path, ["--", str(real)] if is_approved else None))
 
