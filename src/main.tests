@@ -191,6 +191,20 @@ test "a refused request is logged and isn't run, and a check is neither" with sc
   })
 }
 
+test "a refused run doesn't give away the target of a private link" with scenarios {
+  with_machine(() => {
+    main_host().run_function(() => {
+      io.make_private_folders("secret")
+      file_details.make_symlink("merger-acme.txt", "secret/cur")
+    })
+
+    expect run_command("run policy {march} -o secret/cur") == CommandResult {
+      exit_code: 126,
+      stderr: "approved: refused by clause 2b: --output isn't an approved path\n",
+    }
+  })
+}
+
 // A policy's hash covers its bytes as they are, and not just what they mean.
 const tiny_policy =
   `{"command": ["/tool"], "time_limit_seconds": 9, "log": "/log", "options": [], "clauses": []} `
