@@ -205,6 +205,38 @@ test "a refused run doesn't give away the target of a private link" with scenari
   })
 }
 
+test "whatever is wrong with a path, a run says the same, and the log has what check says"
+    with scenarios {
+  (target, clause) = each(
+    ("/srv/secret", "2b"),
+    ("/srv/new", "2b"),
+    ("/srv/exports", "2b"),
+    ("/srv/exports/open/new", "2b"),
+    ("/srv/exports/twin", "bad-path"),
+    ("/srv/missing/", "bad-path"),
+    ("/srv/missing/new", "bad-path"),
+    ("/srv/secret/new", "bad-path"),
+    ("/here/link", "bad-path"),
+  )
+  line = "policy {march} {each("-eolink", "--out link")}"
+  with_machine(() => {
+    main_host().run_function(() => {
+      io.make_folders("/srv/exports/open")
+      file_details.chmod("/srv/exports/open", 0o777)
+      file_details.make_hard_link("/srv/exports/old.csv", "/srv/exports/twin")
+      file_details.make_symlink(system.any_path(target), "link")
+    })
+
+    heading = "approved: refused by clause {clause}"
+    expect run_command("run {line}")
+      == CommandResult { exit_code: 126, stderr: "{heading}: --output isn't an approved path\n" }
+
+    [:refusal(refused)] = logged() else panic("expected a refusal")
+    expect refused.reason.contains("/srv") or refused.reason.contains("link")
+    expect run_command("check {line}").stderr == "{heading}: {refused.reason}\n"
+  })
+}
+
 // A policy's hash covers its bytes as they are, and not just what they mean.
 const tiny_policy =
   `{"command": ["/tool"], "time_limit_seconds": 9, "log": "/log", "options": [], "clauses": []} `
