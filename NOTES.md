@@ -1,21 +1,18 @@
 # Notes
 
 ## Open questions
-- **What stops a requester from running the tool directly, or with a policy of their own?** SPEC.md
-  doesn't say. We leave it to the system: the wrapper runs as a service account, through a sudo rule
-  that fixes the policy's path.
-- **How does the tool read its options?** We assume that it follows `getopt_long`, and that the
-  order of different options means nothing to it.
-- **May requesters write in the approved folders?** We assume not, since they could then redirect a
-  path after it's checked. Such a path is refused unless its clause says `"shared": true`.
 - **Do signals 32 and 33 count as ignored signals?** We assume not, so the tool may inherit them ignored.
   The C library keeps them for itself, and ignores them in whatever `system` or `posix_spawn` starts. The
   wrapper can't restore them, so the alternative is to run nothing for such callers.
 - **May a requester who stops reading hold up the tool itself?** Once the pipes are full, the tool waits,
   and may be logged as timed out. The alternative is to keep any amount of its output in memory or on
   disk.
-- **May a refusal say where a path leads?** It does, so a requester can learn names and link targets in
-  folders that only the wrapper's user can enter. The alternative is to tell only the log.
+- **May a decision confirm a guess about a private path?** Two spellings of one path count once, by rule
+  2, and two different paths are `conflicting-values`. So `-o secret/cur -o secret/guess` shows whether
+  both lead to one place. The alternative is to refuse any second spelling of a path.
+- **Is the killing of leftover processes still sure enough?** To take /dev/tty away, the wrapper has to
+  do that itself. So they survive if it's killed between the tool's exit and that step, which needs the
+  rights of the wrapper's user. The alternative is to leave the tool its /dev/tty.
 
 ## Rules that must always hold
 1. Nothing runs unless the reviewers approved every argument, and no clause is broken.
@@ -25,6 +22,10 @@
 5. What runs is exactly what was written to the log beforehand. If it can't be logged, it doesn't run.
 6. The log shows every launch with its own ending, or else marks it unfinished.
 7. The tool gets the policy's environment and not mine, and is stopped at the time limit.
+8. My streams, my ignored signals and my limits on file size, CPU time, data, address space, open files
+   and stack can't feed the tool, or cut it short unnoticed.
+9. No fixed word spells a described option.
+10. A refused `run` never tells me where a path leads.
 
 ## Other rules
 - A refusal that no written clause causes names a standing one: `unknown-option`, `ambiguous-option`,

@@ -23,7 +23,8 @@ pub fn find_refusal(policy: [Clause], request: Request) -> Refusal? {
 
   for clause in policy {
     if clause.applies_to(request) and clause.rule.value.objection(request) is some(reason) {
-      return Refusal { clause: clause.id, reason }
+      path_option: Text? = if clause.rule.value is :folders(rule) { rule.option } else { none }
+      return Refusal { clause: clause.id, reason, path_option }
     }
   }
 

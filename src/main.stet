@@ -206,7 +206,10 @@ fn approved_command(policy: Policy, words: [Text]) -> List<Text> {
 
 fn check_request(policy_path: Path, words: [Text]) -> u8 {
   policy = policies.load(io.read(policy_path), io.real_path(policy_path))
-  command = approved_command(policy, words) catch refusal { return report_refusal(refusal) }
+  command = approved_command(policy, words) catch refusal {
+    return report_refusal(refusal.clause, refusal.reason)
+  }
+
   Console.print(display.command_line(command))
   0
 }
@@ -275,7 +278,7 @@ fn run_request(policy_path: Path, words: [Text]) -> u8 {
     _ = Limit.file_size.try_set()  // If the limit stays, the record may still fit.
     refused = Refused { time: Clock.now(), request, clause: refusal.clause, reason: refusal.reason }
     waker.with_waker(() => audit.append(policy.log_path(), :refusal(refused)))
-    return report_refusal(refusal)
+    return report_refusal(refusal.clause, refusal.reason_for_requester())
   }
 
   inheritance.reset()
@@ -367,8 +370,8 @@ fn report_ending(ending: Ending) -> u8 {
   report(exit_code, "the tool {ending.description()}")
 }
 
-fn report_refusal(refusal: Refusal) -> u8 {
-  report(exit_refused, "refused by clause {refusal.clause}: {refusal.reason}")
+fn report_refusal(clause: Str, reason: Str) -> u8 {
+  report(exit_refused, "refused by clause {clause}: {reason}")
 }
 
 fn report(exit_code: u8, message: Str) -> u8 {

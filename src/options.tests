@@ -46,6 +46,7 @@ test "an ambiguous abbreviation is refused" {
   expect scanned("--fo") fails Refusal {
     clause: "ambiguous-option",
     reason: "--fo could be --format or --form",
+    path_option: none,
   }
 }
 

@@ -1,5 +1,11 @@
 // Why a request isn't run. `clause` is the id of one of the policy's clauses, or of a standing one.
-pub data Refusal { clause: Text, reason: Text }
+// `path_option` is set if the reason is about where that option's path leads.
+pub data Refusal { clause: Text, reason: Text, path_option: Text? = none }
+
+// A run may see into folders that its requester can't.
+pub fn Refusal.reason_for_requester(self) -> Text {
+  if @path_option is some(option) { "{option} isn't an approved path" } else { @reason }
+}
 
 // The clauses that are part of every policy without being written in it.
 pub table StandingClause | id: Str {

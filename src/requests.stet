@@ -111,7 +111,7 @@ fn parse_value(option: Option, text: Str, places: Places) -> Value {
 
       path = match places[text] {
         :found(real) => real
-        :lost(e) => fail StandingClause.bad_path.refusal("{option.name}: {e.reason}")
+        :lost(e) => fail bad_path(option, e.reason)
       }
 
       if not is_exact_word(path.text) { fail bad_value(option, "isn't valid text") }
@@ -122,6 +122,13 @@ fn parse_value(option: Option, text: Str, places: Places) -> Value {
 
 fn bad_value(option: Option, problem: Str) -> Refusal {
   StandingClause.bad_value.refusal("{option.name} {problem}")
+}
+
+fn bad_path(option: Option, problem: Str) -> Refusal {
+  Refusal {
+    ..StandingClause.bad_path.refusal("{option.name}: {problem}"),
+    path_option: option.name,
+  }
 }
 
 // Whether a program that's given this text gets the same bytes that the log shows. It doesn't if

@@ -54,7 +54,11 @@ test "a value that the log couldn't show exactly is refused" {
 }
 
 test "a path that doesn't resolve is refused" {
-  expect rewritten("-o lost") fails Refusal { clause: "bad-path", reason: "--output: it's lost" }
+  expect rewritten("-o lost") fails Refusal {
+    clause: "bad-path",
+    reason: "--output: it's lost",
+    path_option: "--output",
+  }
 }
 
 type Style = long_joined | long_apart | short_joined | short_apart
