@@ -11,6 +11,8 @@ pub type Leftovers { bystanders: Set<Int> }
 
 // Call this before the tool starts.
 pub fn watch() -> Leftovers? {
+  claim never uses Exec.spawn
+
   if Exec.adopt_orphans() is not :done { return none }
   (running, exited) = try orphans()
   Leftovers { bystanders: running.union(exited) }

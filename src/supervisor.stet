@@ -47,7 +47,7 @@ pub fn run(policy: Policy, command: [Text], streams: Relays, left: Leftovers) ->
     }
   }
 
-  // It prints only to the relays.
+  // It inherits neither the wrapper's output nor its error stream.
   claim before exec.start(_, options) {
     options.output is :conn(_) and options.error is :conn(_) | :same_as_output
   }
