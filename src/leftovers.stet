@@ -23,14 +23,17 @@ pub fn Leftovers.kill(self) -> Bool? {
   claim never uses Exec.spawn
 
   tasks.uncanceled(time_to_die, () => {
-    // None of them is reaped, so a process id is never used again.
-    var settled = copy @bystanders, has_killed = false
+    var has_killed = false
     loop {
       // One that has just exited may have left a child that isn't listed yet.
       (running, exited) = try orphans()
-      if settled.has_all(running) and settled.has_all(exited) { return has_killed }
+      if @bystanders.has_all(running) and @bystanders.has_all(exited) { return has_killed }
 
-      settled.add_all(exited)
+      // A bystander is never reaped, so no other process can get its id.
+      for pid in exited.difference(@bystanders) {
+        if Exec.take_adopted(pid) is :ok(orphan) { _ = Exec.wait(orphan) }
+      }
+
       for pid in running.difference(@bystanders) {
         _ = Exec.signal_adopted(pid, :kill)
         has_killed = true
