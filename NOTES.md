@@ -1,18 +1,11 @@
 # Notes
 
 ## Open questions
-- **Do signals 32 and 33 count as ignored signals?** We assume not, so the tool may inherit them ignored.
-  The C library keeps them for itself, and ignores them in whatever `system` or `posix_spawn` starts. The
-  wrapper can't restore them, so the alternative is to run nothing for such callers.
-- **May a requester who stops reading hold up the tool itself?** Once the pipes are full, the tool waits,
-  and may be logged as timed out. The alternative is to keep any amount of its output in memory or on
-  disk.
-- **May a decision confirm a guess about a private path?** Two spellings of one path count once, by rule
-  2, and two different paths are `conflicting-values`. So `-o secret/cur -o secret/guess` shows whether
-  both lead to one place. The alternative is to refuse any second spelling of a path.
-- **Is the killing of leftover processes still sure enough?** To take /dev/tty away, the wrapper has to
-  do that itself. So they survive if it's killed between the tool's exit and that step, which needs the
-  rights of the wrapper's user. The alternative is to leave the tool its /dev/tty.
+- **Should a launch count days for a clause that had no `max_days` at the time?** We assume not. Such a
+  clause names no date options, so the launch's record has no period, and it counts only as a run. That
+  matters when `max_days` is added later, or when policies share an id and only some have it. The
+  alternative is to read the dates out of the recorded command, which another policy may describe
+  differently.
 
 ## Rules that must always hold
 1. Nothing runs unless the reviewers approved every argument, and no clause is broken.
@@ -26,15 +19,22 @@
    and stack can't feed the tool, or cut it short unnoticed.
 9. No fixed word spells a described option.
 10. A refused `run` never tells me where a path leads.
+11. No launch takes anyone over an allowance, however requests are spelled, split up, run at the same
+    time or killed.
+12. An allowance never permits what the policy would refuse without it.
+13. I'm never refused for launches that don't count against me.
 
 ## Other rules
 - A refusal that no written clause causes names a standing one: `unknown-option`, `ambiguous-option`,
   `extra-operand`, `bad-value`, `bad-path`, `conflicting-values` or `not-approved`.
-- A mistake in reading a request is reported first, then the first broken clause, then `not-approved`.
+- A mistake in reading a request is reported first, then the first broken clause, then `not-approved`,
+  and then the first broken allowance. An allowance reports a missing date before a total, and runs
+  before days.
 - The tool gets `--name=value` or `-xvalue` for each option, in the order of the description, and then
   `--` and the operands, if there are any. An option either always takes a value or never does.
 - An option that `repeats` keeps its values in order. Any other counts once if it's repeated with the
-  same value, and is refused if the values differ.
+  same value, and is refused if the values differ. Two spellings of one path are the same value, so a
+  decision may confirm a guess that two private paths lead to one place.
 - A date is 2026-03-31 or 20260331, and a number is a whole one in decimal. Ranges include their ends.
 - All the dates that one `dates` clause judges have to be in the same range.
 - A value is refused if it's empty or isn't UTF-8, and so is `-` for a path.
@@ -49,9 +49,11 @@
 - The tool's input is empty, and core dumps are always off.
 - A requester may be ignoring SIGHUP, SIGINT, SIGQUIT, SIGPIPE, SIGCHLD, SIGTSTP, SIGTTIN, SIGTTOU or
   SIGXFSZ. Any other ignored signal stops a permitted request, as a hard limit that can't be raised
-  does, and nothing is logged. A refusal is still logged, if it fits.
+  does, and nothing is logged. A refusal, even by an allowance, is still logged, if it fits.
+- Signals 32 and 33 don't count as ignored signals, so the tool may inherit them ignored.
 - With less than about 70 MB of data or address space, the wrapper itself can't start, and exits with 102.
 - The tool's output and error stay in order if the requester sends both to one place.
+- If the requester stops reading, the tool waits once the pipes are full, and may be logged as timed out.
 - Once the ending is logged, `run` waits for the requester to read the rest, even after a timeout. After
   a signal to stop, it waits only a second for each stream.
 - If a relay can't start, nothing is run or logged, and the exit code is 125.
@@ -59,15 +61,27 @@
   and SIGKILL 2 seconds later.
 - While a tool runs, or the log is being read or written, Ctrl-Z is ignored. A wrapper that's suspended
   in another way is resumed within a tenth of a second, by a second process, `approved wake`. If that
-  can't start, nothing is run, logged or listed, and the exit code is 125.
+  can't start, nothing is run, logged, counted or listed, and the exit code is 125.
 - If the wrapper is held up anyway, a tool that it only sees to have ended after the limit is logged
   as `exited_late` or `killed_late`, and the wrapper exits with 124.
 - What the tool leaves running is killed. If the tool exited in time, that's logged, and the wrapper
   exits with 125. A child that the wrapper was started with is spared, but an orphan of that child's
-  is taken for the tool's.
+  is taken for the tool's. Leftovers survive if the wrapper is killed between the tool's exit and that step.
 - A launch with no ending is shown as running while its wrapper lives, and as unfinished afterward.
 - A line of the log may end with spaces, up to 4 KB of them if its writer failed or was killed. A record
   that the wrapper reported it couldn't save may still be there, and such a launch shows as unfinished.
 - A new log has mode 600, whatever the umask. A `check`, or a run with an invalid policy, isn't logged.
 - A launch or a refusal records the words as typed, the policy's path and SHA-256, the user's id and
   SUDO_UID. The last can be trusted only if sudo started the wrapper.
+- A launch's time is read once it has its turn at the log, and its allowances are judged at that time.
+- A launch draws on each allowance in force for it, and its record lists them in `draws`. It counts
+  while less than `within_hours` has passed since its time, or that time is in the future, unless its
+  ending says that the tool failed to start. Its ending is the one that `log` shows with it.
+- Draws belong to a clause's id in a log, and are judged by the limits, window and `per` of the policy
+  at hand. The requester is SUDO_UID, or else the user's id.
+- A period runs from the earliest to the latest date of `from` and `to`, and a day counts once. Someone
+  who is already above a maximum, as after it's lowered, is refused even for days that they've had.
+- A missing log or a damaged line counts for nothing. If the log can't be read, `run` and `usage` exit
+  with 125, and `check` warns and counts no earlier launch. With no allowance in force, `run` and
+  `check` don't read the log's records.
+- `usage` lists an allowance whatever its `when`, and escapes control characters in its id.
