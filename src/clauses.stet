@@ -19,6 +19,7 @@ pub type Rule =
   | numbers(Numbers)
   | dates(Dates)
   | folders(Folders)
+  | allowance(Allowance)
 
 pub Rule is Json { tag = :member("rule") }
 
@@ -38,6 +39,23 @@ pub data Folders {
   shared: Bool = false,
   allow_folders: Bool = false,
 }
+
+// A limit on what launches may take in all, within a window that ends now. `from` and `to` are the
+// options whose dates count toward `max_days`.
+pub data Allowance {
+  within_hours: Positive,
+  max_runs: Positive? = none,
+  max_days: Positive? = none,
+  from: Text? = none,
+  to: Text? = none,
+  per: Sharing = :requester,
+}
+
+// A null could turn a limit off unnoticed.
+pub Allowance is Json { null_is_none = false }
+
+pub type Positive = Int where it > 0, "must be above 0"
+pub type Sharing = requester | everyone
 
 pub fn Clause.applies_to(self, request: Request) -> Bool {
   claim result == meaning.is_in_force(self, request)
@@ -59,7 +77,7 @@ pub fn Rule.covers(self, argument: Argument) -> Bool {
 
   match self {
     :allowed(rule) => rule.options.has(argument.name) and argument.value is not :date(_) | :path(_)
-    :required(_) | :forbidden(_) => false
+    :required(_) | :forbidden(_) | :allowance(_) => false
     :one_of(rule) => rule.option == argument.name
     :numbers(rule) => rule.option == argument.name
     :dates(rule) => rule.from == argument.name or rule.to == argument.name
@@ -85,6 +103,7 @@ pub fn Rule.objection(self, request: Request) -> Text? {
     }
     :dates(rule) => rule.objection(request)
     :folders(rule) => rule.objection(request)
+    :allowance(_) => none  // It depends on the log, and is judged after all the others.
   }
 }
 

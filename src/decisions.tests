@@ -6,6 +6,8 @@ const sample_clauses = [
   `{"id": "2", "rule": "one_of", "option": "--format", "values": ["csv", "json"]}`,
   `{"id": "3", "when": {"option": "--format", "equals": "csv"}, "rule": "allowed", "options": ["--names"]}`,
   `{"id": "4", "when": {"option": "--names"}, "rule": "required", "options": ["--encrypt"]}`,
+  `{"id": "5", "when": {"option": "--limit"}, "rule": "allowance", "within_hours": 1, "max_days": 9, "from": "--from", "to": "--to"}`,
+  `{"id": "6", "rule": "allowance", "within_hours": 1, "max_days": 9, "from": "--from", "to": "--to"}`,
 ]
 
 fn refused_by(line: Str) -> Text? {
@@ -28,4 +30,8 @@ test "what no clause in force approves is refused" {
 
 test "a date or a path can't just be allowed" {
   expect refused_by(each("--day 2026-01-01", "/etc/passwd")) == "not-approved"
+}
+
+test "an allowance approves neither its dates nor its condition" {
+  expect refused_by(each("--from 2026-01-01 --to 2026-01-01", "--limit 1")) == "not-approved"
 }

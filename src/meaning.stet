@@ -5,6 +5,7 @@ import ./clauses { Clause, Dates, Folders, Rule }
 import ./real_paths { RealPath }
 import ./requests { Argument, Request, Value }
 
+// This leaves the allowances aside.
 pub spec fn is_permitted(policy: [Clause], request: Request) -> Bool {
   (every clause in policy { not is_broken(clause, request) })
     and every argument in request.arguments { is_approved(argument, policy, request) }
@@ -28,7 +29,7 @@ pub spec fn approves(rule: Rule, argument: Argument) -> Bool {
   match rule {
     :allowed(names) =>
       names.options.has(argument.name) and argument.value is :flag | :text(_) | :number(_)
-    :required(_) | :forbidden(_) => false
+    :required(_) | :forbidden(_) | :allowance(_) => false
     :one_of(choices) => argument.name == choices.option
     :numbers(numbers) => argument.name == numbers.option
     :dates(dates) => argument.name == dates.from or argument.name == dates.to
@@ -42,7 +43,7 @@ pub spec fn is_broken(clause: Clause, request: Request) -> Bool {
 
 pub spec fn holds(rule: Rule, given: [Argument]) -> Bool {
   match rule {
-    :allowed(_) => true
+    :allowed(_) | :allowance(_) => true
     :required(names) => every name in names.options { is_given(name, given) }
     :forbidden(names) => every name in names.options { not is_given(name, given) }
     :one_of(choices) => every each in given {

@@ -222,6 +222,14 @@ fn Policy.check_clause(self, clause: Clause) {
         insist(is_plain_path(folder), "{folder} must be a plain absolute path, as in /srv/exports")
       }
     }
+    :allowance(rule) => {
+      has_days = rule.max_days is not none
+      insist(has_days or rule.max_runs is not none, "max_runs or max_days is needed")
+      for end in [rule.from, rule.to] {
+        insist((end is not none) == has_days, "max_days, from and to have to be given together")
+        if end is some(name) { @check_name(name, :date) }
+      }
+    }
   }
 }
 

@@ -53,6 +53,54 @@ test "a mistake in a policy is reported" {
   expect reason.contains(message)
 }
 
+// Returns why the example is invalid with an allowance that has these fields, or none if it isn't.
+fn problem_with_allowance(fields: Str) -> Text? {
+  clause = `{"id": "9", "rule": "allowance", ` + fields.replace("'", `"`) + "}"
+  _ = parse(example.replace(`"clauses": [`, `"clauses": [` + clause + ",")) catch e {
+    return e.reason
+  }
+
+  none
+}
+
+test "an allowance limits runs, days or both, for each requester or for everyone" {
+  limits = each(
+    "'max_runs': 1",
+    "'max_days': 1, 'from': '--from', 'to': '--to'",
+    "'max_runs': 3, 'max_days': 100, 'from': '--to', 'to': '--to'",
+  )
+  per = each("", ", 'per': 'requester'", ", 'per': 'everyone'")
+  expect problem_with_allowance("'within_hours': 1, {limits}{per}") is none
+}
+
+test "an allowance's numbers are whole and above 0" {
+  fields = "'within_hours': 24, 'max_runs': 3, 'max_days': 100, 'from': '--from', 'to': '--to'"
+  wrong = each("0", "-1", "1.5", "'1'", "true", "null", "[1]")
+  expect problem_with_allowance(fields.replace(each("24", "3", "100"), wrong)) is not none
+}
+
+test "anything else in an allowance makes the policy invalid" {
+  (fields, message) = each(
+    ("'per': 'everyone'", "max_runs or max_days is needed"),
+    ("'max_days': 1", "given together"),
+    ("'max_days': 1, 'from': '--from'", "given together"),
+    ("'max_days': 1, 'to': '--to'", "given together"),
+    ("'max_runs': 1, 'from': '--from', 'to': '--to'", "given together"),
+    ("'max_runs': 1, 'to': '--to'", "given together"),
+    ("'max_runs': 1, 'from': null", "from"),
+    ("'max_days': 1, 'from': '-f', 'to': '--to'", "no option has the name -f"),
+    ("'max_days': 1, 'from': '--from', 'to': '--limit'", "--limit isn't of the kind date"),
+    ("'max_runs': 1, 'per': 'team'", "per"),
+    ("'max_runs': 1, 'per': null", "per"),
+    ("'max_runs': 1, 'per': \{'everyone': []}", "per"),
+    ("'max_runs': 1, 'per': \{'everyone': null}", "per"),
+    ("'max_runs': 1, 'max_day': 1", "max_day"),
+  )
+  expect problem_with_allowance("'within_hours': 24, {fields}") is some(reason)
+    and reason.contains(message)
+  expect problem_with_allowance("'max_runs': 1") is not none
+}
+
 test "fixed words can't make the tool misread the request" {
   words = each<List<Text>>(["--"], ["--", "ledger"], ["--format"], ["--form"], ["-eo"])
   expect parse(with_fixed_words(words)) fails InvalidPolicy { .. }
