@@ -24,6 +24,8 @@
     {"id": "6", "when": {"option": "--customer-names"},
      "rule": "required", "options": ["--encrypt"]},
     {"id": "7", "when": {"option": "--format", "equals": "json"},
-     "rule": "forbidden", "options": ["--customer-names"]}
+     "rule": "forbidden", "options": ["--customer-names"]},
+    {"id": "8", "when": {"option": "--customer-names"}, "rule": "allowance",
+     "within_hours": 24, "max_runs": 3, "max_days": 100, "from": "--from", "to": "--to"}
   ]
 }

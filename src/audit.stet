@@ -2,6 +2,7 @@
 import io
 import json { Json }
 import system
+import time { Date }
 import unix { ProcessControl }
 
 // It ties an ending to its launch. It's 15 hex digits, so that it also fits a file offset.
@@ -15,8 +16,21 @@ pub Record is Json {
 }
 
 pub data Refused { time: Moment, request: Submission, clause: Text, reason: Text }
-pub data Launch { time: Moment, id: RunId, request: Submission, command: List<Text> }
 pub data Ended { time: Moment, id: RunId, ending: Ending }
+
+pub data Launch {
+  time: Moment,
+  id: RunId,
+  request: Submission,
+  command: List<Text>,
+  draws: List<Draw> = [],
+}
+
+pub Launch is Json { omits_defaults = true }
+
+// One run of the allowance with this id, and the days of a period if that allowance limits days.
+pub data Draw { clause: Text, period: Period? = none }
+pub data Period { first: Date, last: Date } where first <= last
 
 // Who asked for what, as they typed it, and under which policy.
 pub data Submission {

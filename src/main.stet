@@ -7,6 +7,7 @@ import sockets
 import system
 import tasks
 import unix { Process }
+import ./allowances
 import ./audit { Ended, Ending, Launch, Refused, Submission }
 import ./command_lines { is_well_described, leaves_options_open, spells_no_option, texts_in }
 import ./decisions
@@ -20,7 +21,7 @@ import ./real_paths
 import ./refusals { Refusal }
 import ./relays { Relays }
 import ./request_meaning { arguments_in, is_read_as }
-import ./requests
+import ./requests { Request }
 import ./rewriting
 import ./supervisor
 import ./waker
@@ -73,7 +74,7 @@ spec fn was_set(resource: unix.Resource) -> Bool {
 // What runs is what the policy approved.
 claim before supervisor.run(policy, command, _, _) {
   any approved_command(judged_by, _) returned approved {
-    identical(judged_by, policy) and approved == command
+    identical(judged_by, policy) and approved.command == command
   }
 }
 
@@ -158,8 +159,11 @@ fn main() -> u8 {
   }
 }
 
-// Returns the program and the arguments that a request comes to, or fails with a Refusal.
-fn approved_command(policy: Policy, words: [Text]) -> List<Text> {
+// A request that's permitted if its allowances are, and the program and arguments that it comes to.
+data Approval { request: Request, command: List<Text> }
+
+// Judges the words by everything but the allowances, and may fail with a Refusal.
+fn approved_command(policy: Policy, words: [Text]) -> Approval {
   proved require is_well_described(policy.options)
   proved require leaves_options_open(policy.options, policy.command)
   proved require spells_no_option(policy.options, policy.command)
@@ -168,8 +172,9 @@ fn approved_command(policy: Policy, words: [Text]) -> List<Text> {
   claim if succeeds {
     any decisions.find_refusal(_, judged) returned _ {
       meaning.is_permitted(policy.clauses, judged)
-        and result == policy.command + rewriting.words_for(judged.arguments)
-        and is_read_as(policy.options, result[policy.command.size..], judged.arguments)
+        and result.request == judged
+        and result.command == policy.command + rewriting.words_for(judged.arguments)
+        and is_read_as(policy.options, result.command[policy.command.size..], judged.arguments)
     }
   }
 
@@ -201,16 +206,16 @@ fn approved_command(policy: Policy, words: [Text]) -> List<Text> {
 
   request = requests.parse(policy.options, words, real_paths.resolve)
   if decisions.find_refusal(policy.clauses, request) is some(refusal) { fail refusal }
-  policy.command + request.words()
+  Approval { command: policy.command + request.words(), request }
 }
 
 fn check_request(policy_path: Path, words: [Text]) -> u8 {
   policy = policies.load(io.read(policy_path), io.real_path(policy_path))
-  command = approved_command(policy, words) catch refusal {
+  approval = approved_command(policy, words) catch refusal {
     return report_refusal(refusal.clause, refusal.reason)
   }
 
-  Console.print(display.command_line(command))
+  Console.print(display.command_line(approval.command))
   0
 }
 
@@ -274,7 +279,7 @@ fn run_request(policy_path: Path, words: [Text]) -> u8 {
     policy_sha256: codec.hex(sha256.sha256(source)),
   }
 
-  command = approved_command(policy, words) catch refusal {
+  approval = approved_command(policy, words) catch refusal {
     _ = Limit.file_size.try_set()  // If the limit stays, the record may still fit.
     refused = Refused { time: Clock.now(), request, clause: refusal.clause, reason: refusal.reason }
     waker.with_waker(() => audit.append(policy.log_path(), :refusal(refused)))
@@ -282,7 +287,14 @@ fn run_request(policy_path: Path, words: [Text]) -> u8 {
   }
 
   inheritance.reset()
-  record = Launch { time: Clock.now(), id: audit.new_run_id(), request, command }
+  record = Launch {
+    time: Clock.now(),
+    id: audit.new_run_id(),
+    request,
+    command: approval.command,
+    draws: allowances.draws_for(policy.clauses, approval.request),
+  }
+
   waker.with_waker(() => {
     relays.with_relays(streams => handling_signals(() => launch(policy, record, streams)))
   })

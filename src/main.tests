@@ -536,3 +536,21 @@ test "a record whose sync and removal both fail doesn't take the next launch wit
       and without_helpers(Exec.calls) == [launched.command]
   })
 }
+
+// A request for customer names, between two dates of 2026. The example's clause 8 limits those.
+fn names(first: Str, last: Str) -> Text { "policy -ceo inward/a -f 2026-{first} -t 2026-{last}" }
+
+test "a launch's record says what it draws, and is as it used to be if that's nothing"
+    with scenarios {
+  with_machine(() => {
+    Exec.register(tool, Script {})
+    expect run_command("run {names("03-01", "03-31")}").exit_code == 0
+    expect run_command(run_march).exit_code == 0
+
+    [drawing, _, plain, _] = (read_file(log_file) else "").lines() else panic("expected two runs")
+    expect drawing.contains(
+      `"draws":[{"clause":"8","period":{"first":"2026-03-01","last":"2026-03-31"}}]`
+    )
+    expect not plain.contains("draws")
+  })
+}

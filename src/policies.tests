@@ -11,7 +11,7 @@ fn with_fixed_words(words: [Text], working_folder: Str = "/") -> List<u8> {
 
 test "the example is a policy" {
   policy = parse(example)
-  expect policy.time_limit_seconds == 10m and policy.clauses.size == 8
+  expect policy.time_limit_seconds == 10m and policy.clauses.size == 9
   expect policy.working_folder == "/" and policy.umask_bits() == 0o077
 }
 
