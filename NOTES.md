@@ -84,4 +84,4 @@
 - A missing log or a damaged line counts for nothing. If the log can't be read, `run` and `usage` exit
   with 125, and `check` warns and counts no earlier launch. With no allowance in force, `run` and
   `check` don't read the log's records.
-- `usage` lists an allowance whatever its `when`, and escapes control characters in its id.
+- `usage` lists an allowance whatever its `when`, and shows a control character in its id as U+FFFD.

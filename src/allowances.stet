@@ -1,7 +1,9 @@
-// What a request draws on a policy's allowances.
+// What a request draws on a policy's allowances, and how much of them is used.
+import printf
 import time { Date }
 import ./audit { Draw, Period }
 import ./clauses { Allowance, Clause }
+import ./ledger { Drawing }
 import ./requests { Request }
 
 // There's one for each allowance that's in force.
@@ -27,4 +29,66 @@ fn period_of(rule: Allowance, request: Request) -> Period? {
   }
 
   found
+}
+
+// What some launches have taken of one allowance.
+type Used { runs: Int = 0, periods: List<Period> = [] }
+
+fn Used.add(edit self, id: Text, draws: [Draw]) {
+  @runs += 1
+  for draw in draws {
+    if draw.clause == id and draw.period is some(period) { @periods.push(period) }
+  }
+}
+
+// A time in the future is 0 hours old or less.
+fn is_counted(drawing: Drawing, id: Text, rule: Allowance, now: Moment) -> Bool {
+  (now - drawing.time) / 1h < rule.within_hours and drawing.draws.any(draw => draw.clause == id)
+}
+
+// Whose allowance a requester draws on. That's none if everyone shares it.
+fn account_of(requester: Int, rule: Allowance) -> Int? {
+  if rule.per is :everyone { none } else { requester }
+}
+
+// A day counts once, however many of the periods cover it.
+fn days_in(take periods: List<Period>) -> Int {
+  periods.sort_by_int(period => period.first.day_number())
+  var days = 0, counted_up_to = Int.min_value()
+  for period in periods {
+    first_new = max(counted_up_to, period.first.day_number())
+    counted_up_to = max(counted_up_to, period.last.day_number() + 1)
+    days += counted_up_to - first_new
+  }
+
+  days
+}
+
+// Has a line for each allowance and account with a launch that counts.
+pub fn usage(policy: [Clause], drawings: [Drawing], now: Moment) -> List<Text> {
+  var lines = List<Text>()
+  for clause in policy {
+    :allowance(rule) = clause.rule.value else continue
+    var accounts = Map<Int?, Used>()
+    for drawing in drawings {
+      if not is_counted(drawing, clause.id, rule, now) { continue }
+      edit used = accounts.get_or_insert(account_of(drawing.requester, rule), Used {})
+      used.add(clause.id, drawing.draws)
+    }
+
+    id = printf.replace_control_chars(clause.id)
+    for account in accounts.keys().sorted_by(user => user else 0) {
+      who: Text = if account is some(user) { "user {user}" } else { "everyone" }
+      lines.push("{id} {who}: {accounts[account].description(rule)}")
+    }
+  }
+
+  lines
+}
+
+fn Used.description(self, rule: Allowance) -> Text {
+  var parts = List<Text>()
+  if rule.max_runs is some(most) { parts.push("{@runs} of {most} runs") }
+  if rule.max_days is some(most) { parts.push("{days_in(@periods)} of {most} days") }
+  parts.join(", ")
 }

@@ -33,3 +33,55 @@ test "a period runs from the earliest date to the latest, in whatever order they
   policy = [allowance("8", "'max_days': 1, 'from': '{from}', 'to': '{to}'")]
   expect draws_for(policy, sample_request(line))[0].period == period("03-01", "03-31")
 }
+
+test "days are counted as a set of them would be" (spans: List<(u8, u8)>) {
+  var periods = List<Period>(), days = Set<Int>()
+  for (start, length) in spans {
+    (first, last) = (Int(start) - 100, Int(start) - 100 + length % 16)
+    periods.push(Period { first: Date.from_day_number(first), last: Date.from_day_number(last) })
+    for day in first..=last { days.add(day) }
+  }
+
+  expect days_in(periods) == days.size
+}
+
+const now = Moment.from_seconds(1_800_000_000)
+
+// A launch that drew on one allowance, this long ago.
+fn drawn(id: Str, requester: Int, age: Duration = 0s, period: Period? = none) -> Drawing {
+  Drawing { time: now - age, requester, draws: [Draw { clause: id, period }] }
+}
+
+test "usage is in the policy's order and then by user, and shows only the clause's limits" {
+  policy = [
+    allowance("9", "'max_runs': 20, 'per': 'everyone'"),
+    allowance("unused", "'max_runs': 1"),
+    allowance("8", "'max_runs': 3, {by_days}"),
+    allowance(`a b\n`, by_days),
+  ]
+  drawings = [
+    drawn("8", 1001, period: period("01-01", "02-28")),
+    drawn("8", 999),  // This was before the clause had max_days.
+    drawn("8", 1001, period: period("02-01", "03-31")),
+    drawn("9", 1001, period: period("01-01", "12-31")),
+    drawn("9", 999),
+    drawn("a b\n", 0, period: period("01-01", "01-01")),
+    drawn("removed", 1001),
+  ]
+  expect usage(policy, drawings, now) == [
+    "9 everyone: 2 of 20 runs",
+    "8 user 999: 1 of 3 runs, 0 of 100 days",
+    "8 user 1001: 2 of 3 runs, 90 of 100 days",
+    "a b\u{fffd} user 0: 1 of 100 days",
+  ]
+}
+
+test "a launch counts until its hours have passed, and if it's in the future" {
+  (age, lines) = each((24h, 0), (24h - 1us, 1), (0s, 1), (-1us, 1), (-24h, 1), (-9_000_000h, 1))
+  expect usage([allowance("8", "'max_runs': 1")], [drawn("8", 0, age)], now).size == lines
+}
+
+test "the longest window doesn't overflow" {
+  rule = Allowance { within_hours: Int.max_value(), max_runs: 1 }
+  expect is_counted(drawn("8", 0, age: 9_000_000h), "8", rule, now)
+}

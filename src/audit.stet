@@ -41,6 +41,8 @@ pub data Submission {
   policy_sha256: Text,
 }
 
+pub fn Submission.requester(self) -> Int { @sudo_user else @user }
+
 pub type Ending =
   | exited(Int)
   | killed(Int)          // by this signal, which wasn't ours

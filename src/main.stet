@@ -14,6 +14,7 @@ import ./decisions
 import ./display
 import ./history
 import ./inheritance { Limit }
+import ./ledger
 import ./leftovers
 import ./meaning
 import ./policies { Policy }
@@ -124,7 +125,9 @@ type Action =
   | check(policy: cli.File, arguments: cli.Rest)
   // list a log's refusals, and each launch with its ending
   | log(file: cli.File)
-  // keep resuming the parent process (`run` and `log` start this themselves)
+  // show how much of each allowance is used
+  | usage(policy: cli.File)
+  // keep resuming the parent process (the commands above start this themselves)
   | wake
   // copy the input to `output` or `error` (`run` starts this itself)
   | relay(stream: relays.Stream)
@@ -149,6 +152,7 @@ fn main() -> u8 {
     :run(policy, arguments) => run_request(policy.path(), arguments.texts())
     :check(policy, arguments) => check_request(policy.path(), arguments.texts())
     :log(file) => show_log(file.path())
+    :usage(policy) => show_usage(policy.path())
     :wake => {
       waker.keep_parent_awake()
       0
@@ -368,6 +372,13 @@ fn print_entries(entries: [history.Entry]) {
   claim before Console.print(line) { entries.get(Console.print.calls.size)?.line() == line }
 
   for entry in entries { Console.print(entry.line()) }
+}
+
+fn show_usage(policy_path: Path) -> u8 {
+  policy = policies.load(io.read(policy_path), io.real_path(policy_path))
+  drawn = waker.with_waker(() => ledger.load(policy.log_path()))
+  for line in allowances.usage(policy.clauses, drawn.drawings, Clock.now()) { Console.print(line) }
+  0
 }
 
 fn report_ending(ending: Ending) -> u8 {

@@ -554,3 +554,29 @@ test "a launch's record says what it draws, and is as it used to be if that's no
     expect not plain.contains("draws")
   })
 }
+
+test "usage shows each requester's launches, and neither creates nor changes the log"
+    with scenarios {
+  with_machine(() => {
+    Exec.register(tool, Script { code: 1 })
+    expect run_command("usage policy") == CommandResult {} and read_file(log_file) is none
+
+    expect run_command("SUDO_UID=1001 run {names("01-01", "03-31")}").exit_code == 1
+    expect run_command("run {names("01-01", "01-01")}").exit_code == 1
+    expect run_command(run_march).exit_code == 1
+    before = read_file(log_file)
+    expect run_command("usage policy") == CommandResult {
+      stdout: "8 user 0: 1 of 3 runs, 1 of 100 days\n8 user 1001: 1 of 3 runs, 90 of 100 days\n",
+    }
+
+    expect read_file(log_file) == before
+  })
+}
+
+test "usage fails if it can't read the policy or the log" with scenarios {
+  with_machine(() => {
+    main_host().run_function(() => io.make_folders("/var/log/approved/export.jsonl"))
+    result = run_command(each("usage policy", "usage missing"))
+    expect result.exit_code == 125 and result.stdout == ""
+  })
+}

@@ -1,0 +1,44 @@
+// What the launches in a log have drawn on allowances.
+import file_details
+import io
+import json
+import ./audit { Draw, Record, RunId }
+
+// A launch that drew on allowances. It has no draws left if its tool failed to start.
+pub data Drawing { time: Moment, requester: Int, draws: List<Draw> }
+
+pub type Ledger {
+  pub readonly drawings: List<Drawing> = [],
+  unpaired: Map<RunId, Size> = Map(),  // the position of each one that has no ending yet
+}
+
+pub fn Ledger.new() -> Ledger { Ledger {} }
+
+// Reads the log without creating or changing it.
+pub fn load(path: Path) -> Ledger {
+  var ledger = Ledger()
+  log = file_details.open_regular_file(path) catch io.Error { reason: :missing, .. } {
+    return ledger
+  }
+
+  audit.read_and_lock(log, line => ledger.add(line))
+  ledger
+}
+
+// Lines are read and paired as in history.stet, so that `log` shows the launches that count.
+fn Ledger.add(edit self, line: [u8]) {
+  record = json.decode<Record>(line) catch _ { return }
+  match take record {
+    :launch(launch) if launch.draws.is_empty() => _ = @unpaired.swap_remove(launch.id)
+    :launch(launch) => {
+      @unpaired[launch.id] = @drawings.size
+      requester = launch.request.requester()
+      @drawings.push(Drawing { time: launch.time, requester, draws: launch.draws })
+    }
+    :ending(ended) => {
+      position = @unpaired.swap_remove(ended.id) else return
+      if ended.ending is :start_failed(_) { @drawings[position].draws.clear() }
+    }
+    :refusal(_) => {}
+  }
+}

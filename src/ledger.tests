@@ -1,0 +1,57 @@
+import system { FakeDisk }
+import ./audit { Ended, Ending, Launch, Refused, Submission }
+
+type RunNumber = Int where 0 <= it <= 2
+
+type Step =
+  | launch(run: RunNumber, is_drawing: Bool)
+  | ending(run: RunNumber, did_start: Bool)
+  | refusal
+  | torn
+
+// A launch's requester is its position, which tells it from any other.
+fn Step.line(self, position: Int) -> Text {
+  time = Moment.epoch()
+  request = Submission { user: position, words: [], policy: "", policy_sha256: "" }
+  match self {
+    :launch(run, is_drawing) => {
+      draws: List<Draw> = if is_drawing { [Draw { clause: "8" }] } else { [] }
+      json.encode(Record.launch(Launch { time, id: run.hex(15), request, command: [], draws }))
+    }
+    :ending(run, did_start) => {
+      ending: Ending = if did_start { :exited(127) } else { :start_failed("denied") }
+      json.encode(Record.ending(Ended { time, id: run.hex(15), ending }))
+    }
+    :refusal => json.encode(Record.refusal(Refused { time, request, clause: "8", reason: "" }))
+    :torn => Step.launch(0, true).line(position).trim_suffix("}")
+  }
+}
+
+fn Step.is_about(self, run: RunNumber) -> Bool {
+  self is :launch(other, _) | :ending(other, _) and other == run
+}
+
+fn Ledger.requesters(self) -> List<Int> {
+  @drawings.filter(drawing => not drawing.draws.is_empty()).map(drawing => drawing.requester)
+}
+
+test "a launch keeps its draws unless its own ending says that it didn't start" (
+  steps: List<Step>,
+) {
+  var ledger = Ledger(), expected = List<Int>()
+  for at, step in steps {
+    ledger.add(step.line(at))
+    :launch(run, true) = step else continue
+    next = steps[at + 1..].first_where(later => later.is_about(run))
+    if next is not some(:ending(_, false)) { expected.push(at) }
+  }
+
+  expect ledger.requesters() == expected
+}
+
+test "a missing log is empty, and a last launch counts without its newline"
+    with Fs, Disk, FileInfo, FileControl = FakeDisk.new() {
+  expect load(each<Path>("log", "folder/log")).drawings.is_empty() and not io.exists("log")
+  io.save("log", "{Step.torn.line(0)}\n{Step.launch(1, true).line(1)}")
+  expect load("log").requesters() == [1]
+}
