@@ -1,10 +1,15 @@
-// What a request draws on a policy's allowances, and how much of them is used.
+// What a request draws on a policy's allowances, how much of them is used, and whether it fits.
 import printf
 import time { Date }
 import ./audit { Draw, Period }
 import ./clauses { Allowance, Clause }
 import ./ledger { Drawing }
+import ./refusals { Refusal }
 import ./requests { Request }
+
+pub fn any_in_force(policy: [Clause], request: Request) -> Bool {
+  policy.any(clause => clause.rule.value is :allowance(_) and clause.applies_to(request))
+}
 
 // There's one for each allowance that's in force.
 pub fn draws_for(policy: [Clause], request: Request) -> List<Draw> {
@@ -62,6 +67,53 @@ fn days_in(take periods: List<Period>) -> Int {
   }
 
   days
+}
+
+// Names the first allowance that the request would break, after the launches in `drawings`.
+pub fn find_refusal(
+  policy: [Clause],
+  request: Request,
+  requester: Int,
+  drawings: [Drawing],
+  now: Moment,
+) -> Refusal? {
+  for clause in policy {
+    :allowance(rule) = clause.rule.value else continue
+    if not clause.applies_to(request) { continue }
+    if objection(rule, request, used_by(requester, clause.id, rule, drawings, now))
+        is some(reason) {
+      return Refusal { clause: clause.id, reason }
+    }
+  }
+
+  none
+}
+
+fn used_by(requester: Int, id: Text, rule: Allowance, drawings: [Drawing], now: Moment) -> Used {
+  account = account_of(requester, rule)
+  var used = Used {}
+  for drawing in drawings {
+    if account_of(drawing.requester, rule) == account and is_counted(drawing, id, rule, now) {
+      used.add(id, drawing.draws)
+    }
+  }
+
+  used
+}
+
+fn objection(rule: Allowance, request: Request, used: Used) -> Text? {
+  // Without one of its ends, the period would be whatever the tool chooses.
+  if rule.from is some(from) and not request.has(from) { return "{from} is required" }
+  if rule.to is some(to) and not request.has(to) { return "{to} is required" }
+
+  if rule.max_runs is some(most) and used.runs >= most {
+    return "{used.runs + 1} of {most} runs within {rule.within_hours} hours"
+  }
+
+  most = try rule.max_days
+  period = period_of(rule, request) else panic("a policy's from and to are date options")
+  days = days_in(used.periods + [period])
+  if days > most { "{days} of {most} days within {rule.within_hours} hours" } else { none }
 }
 
 // Has a line for each allowance and account with a launch that counts.

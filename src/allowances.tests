@@ -85,3 +85,39 @@ test "the longest window doesn't overflow" {
   rule = Allowance { within_hours: Int.max_value(), max_runs: 1 }
   expect is_counted(drawn("8", 0, age: 9_000_000h), "8", rule, now)
 }
+
+// The refusal of user 1001's request, as "CLAUSE: REASON".
+fn refusal_of(line: Str, policy: [Clause], drawings: [Drawing] = []) -> Text? {
+  refusal = try find_refusal(policy, sample_request(line), 1001, drawings, now)
+  "{refusal.clause}: {refusal.reason}"
+}
+
+test "a total may reach its maximum, and a refusal gives the runs if both are over" {
+  policy = [allowance("8", "'max_runs': 2, {by_days}")]
+  quarter = drawn("8", 1001, period: period("01-01", "03-31"))
+  expect refusal_of("--from 2026-03-01 --to 2026-04-10", policy, [quarter]) is none
+
+  longer = "--from 2026-03-01 --to 2026-04-11"
+  expect refusal_of(longer, policy, [quarter]) == "8: 101 of 100 days within 24 hours"
+  expect refusal_of(longer, policy, [quarter, quarter]) == "8: 3 of 2 runs within 24 hours"
+  expect refusal_of("--from 0000-01-01 --to 9999-12-31", policy)
+    == "8: 3652425 of 100 days within 24 hours"
+}
+
+test "only my own recent launches count against me, unless the allowance is everyone's" {
+  drawings = [drawn("8", 1002), drawn("8", 1001, age: 24h), drawn("9", 1001)]
+  expect refusal_of("", [allowance("8", "'max_runs': 1")], drawings) is none
+  expect refusal_of("", [allowance("8", "'max_runs': 1, 'per': 'everyone'")], drawings)
+    == "8: 2 of 1 runs within 24 hours"
+}
+
+test "the first allowance that's in force and broken is named, and each needs both its dates" {
+  policy = [
+    allowance("b", "'when': \{'option': '--names'}, 'max_runs': 1"),
+    allowance("a", "'max_runs': 1, {by_days}"),
+  ]
+  drawings = [drawn("a", 1001), drawn("b", 1001)]
+  expect refusal_of("--names", policy, drawings) == "b: 2 of 1 runs within 24 hours"
+  expect refusal_of(each("", "--to 2026-01-01"), policy, drawings) == "a: --from is required"
+  expect refusal_of("--from 2026-01-01", policy, drawings) == "a: --to is required"
+}

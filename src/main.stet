@@ -14,7 +14,7 @@ import ./decisions
 import ./display
 import ./history
 import ./inheritance { Limit }
-import ./ledger
+import ./ledger { Ledger }
 import ./leftovers
 import ./meaning
 import ./policies { Policy }
@@ -214,13 +214,51 @@ fn approved_command(policy: Policy, words: [Text]) -> Approval {
 }
 
 fn check_request(policy_path: Path, words: [Text]) -> u8 {
-  policy = policies.load(io.read(policy_path), io.real_path(policy_path))
+  (policy, submission) = submit(policy_path, words)
   approval = approved_command(policy, words) catch refusal {
     return report_refusal(refusal.clause, refusal.reason)
   }
 
+  if allowances.any_in_force(policy.clauses, approval.request) {
+    drawn = waker.with_waker(() => ledger.load(policy.log_path())) catch io.Error(e) {
+      _ = report(0, "the log can't be read, so no earlier launch is counted: {e}")
+      Ledger()
+    }
+
+    if allowance_refusal(policy, submission, approval, drawn, Clock.now()) is some(refusal) {
+      return report_refusal(refusal.clause, refusal.reason)
+    }
+  }
+
   Console.print(display.command_line(approval.command))
   0
+}
+
+// Reads the policy, and notes who is asking it for what.
+fn submit(policy_path: Path, words: [Text]) -> (Policy, Submission) {
+  source = io.read(policy_path)
+  real_path = io.real_path(policy_path)
+  policy = policies.load(source, real_path)
+  submission = Submission {
+    user: Process.identity().real_user,
+    sudo_user: Env.get("SUDO_UID")?.to_int(),
+    words,
+    policy: real_path,
+    policy_sha256: codec.hex(sha256.sha256(source)),
+  }
+
+  (policy, submission)
+}
+
+fn allowance_refusal(
+  policy: Policy,
+  submission: Submission,
+  approval: Approval,
+  drawn: Ledger,
+  now: Moment,
+) -> Refusal? {
+  requester = submission.requester()
+  allowances.find_refusal(policy.clauses, approval.request, requester, drawn.drawings, now)
 }
 
 fn run_request(policy_path: Path, words: [Text]) -> u8 {
@@ -272,17 +310,7 @@ fn run_request(policy_path: Path, words: [Text]) -> u8 {
     any audit.append(_, record) returned _ { record is :refusal(_) | :ending(_) }
   }
 
-  source = io.read(policy_path)
-  real_path = io.real_path(policy_path)
-  policy = policies.load(source, real_path)
-  request = Submission {
-    user: Process.identity().real_user,
-    sudo_user: Env.get("SUDO_UID")?.to_int(),
-    words,
-    policy: real_path,
-    policy_sha256: codec.hex(sha256.sha256(source)),
-  }
-
+  (policy, request) = submit(policy_path, words)
   approval = approved_command(policy, words) catch refusal {
     _ = Limit.file_size.try_set()  // If the limit stays, the record may still fit.
     refused = Refused { time: Clock.now(), request, clause: refusal.clause, reason: refusal.reason }

@@ -580,3 +580,42 @@ test "usage fails if it can't read the policy or the log" with scenarios {
     expect result.exit_code == 125 and result.stdout == ""
   })
 }
+
+fn over_allowance(total: Str) -> CommandResult {
+  CommandResult {
+    exit_code: 126,
+    stderr: "approved: refused by clause 8: {total} within 24 hours\n",
+  }
+}
+
+test "check judges allowances last, and neither creates nor changes the log" with scenarios {
+  with_machine(() => {
+    Exec.register(tool, Script {})
+    spring = names("04-01", "06-30")
+    first = run_command("check {spring}")
+    expect first.exit_code == 0 and first.stderr == "" and read_file(log_file) is none
+
+    expect run_command("SUDO_UID=1001 run {names("01-01", "03-31")}").exit_code == 0
+    before = read_file(log_file)
+    expect run_command("SUDO_UID=1001 check {spring}") == over_allowance("181 of 100 days")
+    expect run_command("SUDO_UID=1002 check {spring}") == first
+    expect run_command("SUDO_UID=1001 check {spring} --run-hook sh").stderr.contains("not-approved")
+    expect read_file(log_file) == before
+  })
+}
+
+test "a check that can't read the log says so, and counts only its own request" with scenarios {
+  with_machine(() => {
+    main_host().run_function(() => io.make_folders("/var/log/approved/export.jsonl"))
+    write_file("policy", example.replace(`"max_days": 100`, `"max_days": 31`))
+    warning = "approved: the log can't be read, so no earlier launch is counted: "
+    fitting = run_command("check {names("01-01", "01-31")}")
+    expect fitting.exit_code == 0 and fitting.stderr.starts_with(warning)
+    expect run_command("check {names("01-01", "02-01")}") == CommandResult {
+      exit_code: 126,
+      stderr: fitting.stderr + over_allowance("32 of 31 days").stderr,
+    }
+
+    expect run_command(run_march.replace("run", "check")).stderr == ""
+  })
+}
