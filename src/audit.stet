@@ -71,31 +71,61 @@ pub fn Ending.description(self) -> Text {
 // whatever is added to it and synced later. An older block is saved again by the next write to it.
 const block_size = 4096
 
-// The record is on the disk when this returns. Its newline is only added once its text is there, so
-// a log that ends with a newline is safe to add to.
-pub fn append(log: Path, record: Record) {
+// Other runs wait until the turn is dropped, so don't print or wait while you have it.
+pub fn take_turn(log: Path, take since: io.Bookmark? = none) -> io.Appender {
+  claim if succeeds {
+    result.file.name == log.display() and result.added.is_empty()
+  }
+
+  set_private_umask()
+  io.open_appender(log, since)
+}
+
+// Ends a turn without adding a record. The bookmark tells the next turn what has changed.
+pub fn pass(take turn: io.Appender) -> io.Bookmark? { turn.into_bookmark() }
+
+// Where the lines that were added since the bookmark begin, or none if all have to be read again.
+pub fn start_of_new_lines(turn: io.Appender) -> Size? {
+  match turn.change {
+    :same => turn.size
+    // A new log seems to have grown too, if it begins like an old one that had only a torn line.
+    :grown(from) => {
+      lead = lead_at(turn.file, from)
+      if turn.file.read_exact(from, lead.size) == lead.bytes { from } else { none }
+    }
+    :other => none
+  }
+}
+
+// The record is on the disk when this returns, and the turn is over. Its newline is only added once
+// its text is there, so a log that ends with a newline is safe to add to.
+pub fn append(take turn: io.Appender, record: Record) {
+  proved require turn.added.is_empty()
+
   // It adds one line that reads as the record to that file, and syncs it.
   claim if succeeds {
-    any io.Appender.sync(turn) returned _ {
-      turn.file.name == log.display() and is_line_of(record, turn.added)
+    any io.Appender.sync(synced) returned _ {
+      synced.file.name == old turn.file.name and is_line_of(record, synced.added)
     }
   }
 
   // Nothing that's already in the log is cut off or written over.
-  claim never uses files except [files.read, io.open_appender, io.Appender.add, io.Appender.sync]
-
-  set_private_umask()
-  var turn = io.open_appender(log)
+  claim never uses files except [files.read, io.Appender.add, io.Appender.sync]
 
   // A crash or a failing disk may have left part of a line. It stays, for a reviewer to see.
-  is_torn = turn.size > 0 and turn.file.read_exact(turn.size - 1, 1) is not some(['\n'])
-  lead: Text = if is_torn { newline_in_next_block(turn.size) } else { "" }
+  lead = lead_at(turn.file, turn.size)
   text = lead + json.encode(record)
   turn.add(text + padding_before_newline(turn.size + text.size))
   turn.sync()
 
   turn.add("\n")
   turn.sync()
+}
+
+// What has to come before a record that's added to the log at this size.
+fn lead_at(log: io.File, size: Size) -> Text {
+  is_torn = size > 0 and log.read_exact(size - 1, 1) is not some(['\n'])
+  if is_torn { newline_in_next_block(size) } else { "" }
 }
 
 // Ends a torn line, and leaves the block that it's in, which may be lost.
@@ -162,6 +192,13 @@ pub fn read_and_lock(log: io.File, handle: fn([u8])) {
   log.read_with(max_bytes: settled, piece => split_lines(edit line, piece, handle))
   log.lock(shared: true)
   log.read_with(at: settled, piece => split_lines(edit line, piece, handle))
+  if not line.is_empty() { handle(line) }
+}
+
+// Passes on the lines between two sizes that the log had between turns.
+pub fn read_lines(log: io.File, start: Size, end: Size, handle: fn([u8])) {
+  var line = List<u8>()
+  log.read_with(at: start, max_bytes: end - start, piece => split_lines(edit line, piece, handle))
   if not line.is_empty() { handle(line) }
 }
 

@@ -10,14 +10,14 @@ fn ending(code: Int = 3) -> Record {
 const line = `{"event":"ending","time":"1970-01-01T00:00:00.000Z","id":"00000000000002a","ending":{"exited":3}}`
 
 test "each record gets a line" {
-  append("log", ending())
-  append("log", ending())
+  append(take_turn("log"), ending())
+  append(take_turn("log"), ending())
   expect io.read_text("log") == "{line}\n{line}\n"
 }
 
 test "a torn line doesn't spoil the next record" {
   io.save("log", line[..9])
-  append("log", ending())
+  append(take_turn("log"), ending())
   expect io.read_text("log") == "{line[..9].pad_end(4096)}\n{line}\n"
 }
 
@@ -31,7 +31,7 @@ fn append_on_failing_disk(code: Int, good_syncs: Int, can_remove: Bool) -> Bool 
   Disk.syncs_before_failure = good_syncs
   if not can_remove { Disk.truncate_and_reopen.answer_next(:failed(:other)) }
   is_saved = {
-    append("log", ending(code))
+    append(take_turn("log"), ending(code))
     true
   } catch _ {
     false
@@ -52,7 +52,7 @@ test "a saved record survives a power cut, whichever syncs failed before it" {
     if append_on_failing_disk(code, each(0..4), each(true, false)) { saved.push(code) }
   }
 
-  append("log", ending(3))
+  append(take_turn("log"), ending(3))
   Disk.restart(0)
   expect has_ending(3) and saved.all(code => has_ending(code))
 }
@@ -60,24 +60,24 @@ test "a saved record survives a power cut, whichever syncs failed before it" {
 test "a saved record survives a power cut, wherever an earlier writer was killed" {
   fill_log(each(-50, -3, -2, -1, 0, 1, 50, line.size))
   Disk.snapshot_at = each(0..6)
-  append("log", ending(1))
+  append(take_turn("log"), ending(1))
   with Fs, Disk, Disks, FileInfo, FileControl = Disk.at_snapshot(),
       ProcessControl = FakeProcess.new() {
     expect not append_on_failing_disk(2, good_syncs: 0, can_remove: true)
-    append("log", ending(3))
+    append(take_turn("log"), ending(3))
     Disk.restart(0)
     expect has_ending(3)
   }
 }
 
 test "a record that can't be kept is a failure" {
-  expect append("/dev/null", ending()) fails io.Error { .. }
+  expect take_turn("/dev/null") fails io.Error { .. }
   Fs.free_bytes = 0
-  expect append("log", ending()) fails io.Error { reason: :full, .. }
+  expect append(take_turn("log"), ending()) fails io.Error { reason: :full, .. }
 }
 
 test "no run can end between the reading of the log and the question of who is running" {
-  append("log", ending())
+  append(take_turn("log"), ending())
   log = io.open("log")
   read_and_lock(log, _ => {})
   expect io.open_appender("log", wait: 1s) fails io.Error { reason: :busy, .. }

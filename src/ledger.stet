@@ -10,6 +10,7 @@ pub data Drawing { time: Moment, requester: Int, draws: List<Draw> }
 pub type Ledger {
   pub readonly drawings: List<Drawing> = [],
   unpaired: Map<RunId, Size> = Map(),  // the position of each one that has no ending yet
+  bookmark: io.Bookmark? = none,       // the log as it was when it had these
 }
 
 pub fn Ledger.new() -> Ledger { Ledger {} }
@@ -24,6 +25,18 @@ pub fn load(path: Path) -> Ledger {
   audit.read_and_lock(log, line => ledger.add(line))
   ledger
 }
+
+// Takes a turn at the log, and catches up with all that's in it.
+pub fn Ledger.take_turn(edit self, path: Path) -> io.Appender {
+  turn = audit.take_turn(path, @bookmark.take())
+  start = audit.start_of_new_lines(turn)
+  if start is none { self = Ledger() }
+  audit.read_lines(turn.file, start else 0, turn.size, line => @add(line))
+  turn
+}
+
+// Ends a turn without adding a record, so that the next one only has to read what's new.
+pub fn Ledger.pass(edit self, take turn: io.Appender) { @bookmark = audit.pass(turn) }
 
 // Lines are read and paired as in history.stet, so that `log` shows the launches that count.
 fn Ledger.add(edit self, line: [u8]) {

@@ -1,4 +1,5 @@
-import system { FakeDisk }
+import system { Disks, FakeDisk }
+import unix { FakeProcess }
 import ./audit { Ended, Ending, Launch, Refused, Submission }
 
 type RunNumber = Int where 0 <= it <= 2
@@ -54,4 +55,26 @@ test "a missing log is empty, and a last launch counts without its newline"
   expect load(each<Path>("log", "folder/log")).drawings.is_empty() and not io.exists("log")
   io.save("log", "{Step.torn.line(0)}\n{Step.launch(1, true).line(1)}")
   expect load("log").requesters() == [1]
+}
+
+test "a later turn has just what the log then holds, whether it grew or was rotated"
+    with Fs, Disk, Disks, FileInfo, FileControl = FakeDisk.new(),
+      ProcessControl = FakeProcess.new() {
+  line = Step.launch(0, true).line(1)
+  io.save("log", each("{line}\n", line, line[..9]))
+  var ledger = Ledger()
+  ledger.pass(ledger.take_turn("log"))
+
+  match each(0..3) {
+    0 => io.rename("log", "rotated")
+    1 => io.open_to_write("log").resize(0)
+    else => {}
+  }
+
+  for at, step in [Step.launch(1, true), :ending(0, false), :launch(2, true)][..each(0..=3)] {
+    audit.append(audit.take_turn("log"), json.decode<Record>(step.line(at + 2)))
+  }
+
+  _ = ledger.take_turn("log")
+  expect ledger.drawings == load("log").drawings
 }

@@ -273,8 +273,8 @@ fn run_request(policy_path: Path, words: [Text]) -> u8 {
     judged == words and any policies.load returned loaded { identical(loaded, policy) }
   }
 
-  claim before audit.append(log, _) {
-    any policies.load returned policy { log == policy.log_path() }
+  claim before audit.append(turn, _) {
+    any policies.load returned policy { turn.file.name == policy.log_path().display() }
   }
 
   // A record says who asked for what, and under which policy.
@@ -310,26 +310,64 @@ fn run_request(policy_path: Path, words: [Text]) -> u8 {
     any audit.append(_, record) returned _ { record is :refusal(_) | :ending(_) }
   }
 
-  (policy, request) = submit(policy_path, words)
+  (policy, submission) = submit(policy_path, words)
   approval = approved_command(policy, words) catch refusal {
     _ = Limit.file_size.try_set()  // If the limit stays, the record may still fit.
-    refused = Refused { time: Clock.now(), request, clause: refusal.clause, reason: refusal.reason }
-    waker.with_waker(() => audit.append(policy.log_path(), :refusal(refused)))
+    waker.with_waker(() => {
+      log_refusal(audit.take_turn(policy.log_path()), submission, refusal, Clock.now())
+    })
+
     return report_refusal(refusal.clause, refusal.reason_for_requester())
   }
 
-  inheritance.reset()
-  record = Launch {
-    time: Clock.now(),
-    id: audit.new_run_id(),
-    request,
-    command: approval.command,
-    draws: allowances.draws_for(policy.clauses, approval.request),
+  run_approved(policy, submission, approval) catch Refusal(refusal) {
+    report_refusal(refusal.clause, refusal.reason)
+  }
+}
+
+// Fails with a Refusal, which has been logged, if the request breaks an allowance.
+fn run_approved(policy: Policy, submission: Submission, approval: Approval) -> u8 {
+  // Like any refusal, one by an allowance doesn't depend on whether the tool could be started. So
+  // they're judged before that's arranged, as well as in the turn that logs the launch.
+  var drawn = Ledger()
+  if allowances.any_in_force(policy.clauses, approval.request) {
+    // The requester's limits could stop the reading of a long log, or the record of a refusal.
+    for limit in Limit.all { _ = limit.try_set() }
+    waker.with_waker(() => {
+      (turn, _) = admit(policy, submission, approval, edit drawn)
+      drawn.pass(turn)
+    })
   }
 
-  waker.with_waker(() => {
-    relays.with_relays(streams => handling_signals(() => launch(policy, record, streams)))
-  })
+  inheritance.reset()
+  waker.with_waker(() => relays.with_relays(streams => {
+    handling_signals(() => launch(policy, submission, approval, edit drawn, streams))
+  }))
+}
+
+// Returns a turn at the log, and a time in it at which the request is within its allowances.
+// Otherwise it logs the refusal in that turn, and fails with it.
+fn admit(
+  policy: Policy,
+  submission: Submission,
+  approval: Approval,
+  edit drawn: Ledger,
+) -> (io.Appender, Moment) {
+  log = policy.log_path()
+  is_limited = allowances.any_in_force(policy.clauses, approval.request)
+  turn = if is_limited { drawn.take_turn(log) } else { audit.take_turn(log) }
+  now = Clock.now()
+  if allowance_refusal(policy, submission, approval, drawn, now) is some(refusal) {
+    log_refusal(turn, submission, refusal, now)
+    fail refusal
+  }
+
+  (turn, now)
+}
+
+fn log_refusal(take turn: io.Appender, request: Submission, refusal: Refusal, time: Moment) {
+  refused = Refused { time, request, clause: refusal.clause, reason: refusal.reason }
+  audit.append(turn, :refusal(refused))
 }
 
 spec fn is_this_submission(request: Submission, words: [Text]) -> Bool {
@@ -356,18 +394,30 @@ fn handling_signals<E>(work: fn() -> u8 fails E) -> u8 {
   exit_code
 }
 
-fn launch(policy: Policy, record: Launch, streams: Relays) -> u8 {
+fn launch(
+  policy: Policy,
+  submission: Submission,
+  approval: Approval,
+  edit drawn: Ledger,
+  streams: Relays,
+) -> u8 {
   // The requester may never read, so the ending's record doesn't wait for that.
   claim before Relays.finish(_) { audit.append.calls.size == 2 }
 
   left = leftovers.watch() else return report(exit_failed, "the tool's processes can't be tracked")
   log = policy.log_path()
-  _mark = audit.mark_running(log, record.id)
-  audit.append(log, :launch(record))
+  id = audit.new_run_id()
+  _mark = audit.mark_running(log, id)
+  draws = allowances.draws_for(policy.clauses, approval.request)
+  (turn, time) = admit(policy, submission, approval, edit drawn)
+  record = Launch { time, id, request: submission, command: approval.command, draws }
+  audit.append(turn, :launch(record))
+  drawn = Ledger()  // It may be large, and the tool may run for long.
+
   ending = supervisor.run(policy, record.command, streams, left)
     else return report(exit_failed, "the tool wasn't seen to end, so its launch stays unfinished")
-  ended = Ended { time: Clock.now(), id: record.id, ending }
-  tasks.uncanceled(forever, () => audit.append(log, :ending(ended))) catch e {
+  ended = Ended { time: Clock.now(), id, ending }
+  tasks.uncanceled(forever, () => audit.append(audit.take_turn(log), :ending(ended))) catch e {
     _ = streams.finish()
     return report(exit_failed, "the tool {ending.description()}, but that wasn't logged: {e}")
   }

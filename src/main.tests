@@ -619,3 +619,123 @@ test "a check that can't read the log says so, and counts only its own request" 
     expect run_command(run_march.replace("run", "check")).stderr == ""
   })
 }
+
+fn run_names(first: Str, last: Str, user: Int = 1001) -> CommandResult {
+  run_command("SUDO_UID={user} run {names(first, last)}")
+}
+
+test "a year can't be had by quarters, and the refusal is logged and draws nothing" with scenarios {
+  with_machine(() => {
+    Exec.register(tool, Script {})
+    expect run_names("01-01", "03-31") == CommandResult {}
+    expect run_names("04-01", "06-30") == over_allowance("181 of 100 days")
+    expect logged().last() is some(:refusal(refused))
+      and refused.clause == "8"
+      and refused.reason == "181 of 100 days within 24 hours"
+
+    expect run_names("03-01", "04-10") == CommandResult {}
+    expect run_names("01-01", "01-01") == CommandResult {}
+    expect run_names("01-01", "01-01") == over_allowance("4 of 3 runs")
+    expect run_names("04-01", "06-30", user: 1002) == CommandResult {}
+    expect without_helpers(Exec.calls).size == 4
+  })
+}
+
+test "a launch counts while it runs and however it ends, unless it fails to start" with scenarios {
+  (script, signal) = each<(Script, SignalKind?)>(
+    (Script { runnable: false }, none),
+    (Script { code: 127 }, none),
+    (Script { steps: [:sleep(1h)] }, each<SignalKind?>(none, :term, :kill)),
+  )
+  with_machine(() => {
+    Exec.register_once(tool, script)
+    Exec.register(tool, Script {})
+    wrapper = start_command("SUDO_UID=1001 run {names("01-01", "03-31")}")
+    wait(1s)
+    if signal is some(sent) { wrapper.signal(sent) }
+    wait(each(1s, 11m))
+
+    began = Clock.now()
+    expect run_names("04-01", "06-30")
+      == if script.runnable { over_allowance("181 of 100 days") } else { CommandResult {} }
+    expect Clock.now() < began + 1s
+  })
+}
+
+test "draws outlast an edit of the policy, and launches from before the clause have none"
+    with scenarios {
+  with_machine(() => {
+    Exec.register(tool, Script {})
+    write_file("policy", example.replace(`"id": "8"`, `"id": "old"`))
+    expect run_names("07-01", "09-30") == CommandResult {}
+    write_file("policy", example)
+    expect run_names("01-01", "03-31") == CommandResult {}
+    write_file("policy", example.replace(`"max_days": 100`, `"max_days": 9, "per": "everyone"`))
+    expect run_names("01-01", "01-01", user: 1002) == over_allowance("90 of 9 days")
+  })
+}
+
+test "a run that waited for its turn is judged and logged at the time that it got it"
+    with scenarios {
+  with_machine(() => {
+    Exec.register(tool, Script {})
+    Exec.register(waker_command[0], Script { steps: [:sleep(48h)] }, ["wake"])
+    began = Clock.now()
+    expect run_names("01-01", "03-31") == CommandResult {}
+    wait(24h - 5s)
+    expect run_names("04-01", "06-30").exit_code == 126
+
+    wrapper = start_command("SUDO_UID=1001 run {names("04-01", "06-30")}")
+    main_host().run_function(() => {
+      _turn = io.open_appender("/var/log/approved/export.jsonl")
+      _ = tasks.sleep(10s)
+    })
+
+    expect wrapper.wait_for_exit(5s) == 0
+    expect logged()[3] is :launch(launched) and launched.time > began + 24h
+  })
+}
+
+test "a run starts nothing if it can't read the log" with scenarios {
+  with_machine(() => {
+    Exec.register(tool, Script {})
+    main_host().run_function(() => io.make_folders("/var/log/approved/export.jsonl"))
+    expect run_names("01-01", "01-01").exit_code == 125 and without_helpers(Exec.calls).is_empty()
+  })
+}
+
+test "an allowance's refusal is logged even if the tool couldn't have been run" with scenarios {
+  with_machine(() => {
+    Exec.register(tool, Script {})
+    expect run_names("01-01", "03-31") == CommandResult {}
+    write_file(status_file, status.replace("0000000000000000", "0000000000004000"))
+    expect run_names("04-01", "06-30") == over_allowance("181 of 100 days")
+    expect run_names("01-01", "01-01").exit_code == 125
+    expect logged() is [:launch(_), :ending(_), :refusal(_)]
+  })
+}
+
+const quarters = [("01-01", "03-31"), ("04-01", "06-30"), ("07-01", "09-30")]
+
+fn run_quarters() -> List<CommandResult> {
+  tasks.map_index(quarters.size, at => run_names(quarters[at].0, quarters[at].1))
+}
+
+test "of runs at the same time, just as many are launched as fit" with scenarios {
+  with_machine(() => {
+    Exec.register(tool, Script { steps: [:sleep(1s)] })
+    results = simulate(only: [], run_quarters)
+    expect results.map(result => result.exit_code).sorted() == [0, 126, 126]
+    expect without_helpers(Exec.calls).size == 1
+  })
+}
+
+test "whatever fails, no more is launched than the allowance has" with scenarios {
+  with_machine(() => {
+    Exec.register(tool, Script { steps: [:sleep(1s)] })
+    _ = simulate(run_quarters)
+    power_loss()
+    _ = run_names("10-01", "12-31")
+    expect without_helpers(Exec.calls).size <= 1
+  })
+}
