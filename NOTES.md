@@ -85,3 +85,4 @@
   with 125, and `check` warns and counts no earlier launch. With no allowance in force, `run` and
   `check` don't read the log's records.
 - `usage` lists an allowance whatever its `when`, and shows a control character in its id as U+FFFD.
+- A run with an allowance in force may note a checksum in the log's extended attribute `user.stet.log`.

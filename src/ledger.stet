@@ -26,6 +26,24 @@ pub fn load(path: Path) -> Ledger {
   ledger
 }
 
+// Reads what the log has now without holding up other runs, to leave less for the next turn.
+pub fn read_ahead(path: Path) -> Ledger {
+  turn = audit.take_turn(path)
+  size = turn.size
+  var ledger = Ledger()
+
+  // If the log is rotated from here on, the bookmark tells the next turn to read it again.
+  {
+    log = file_details.open_regular_file(path)
+    ledger.pass(turn)
+    audit.read_lines(log, 0, size, line => ledger.add(line))
+  } catch io.Error { reason: :missing | :busy, .. } {
+    return Ledger()
+  }
+
+  ledger
+}
+
 // Takes a turn at the log, and catches up with all that's in it.
 pub fn Ledger.take_turn(edit self, path: Path) -> io.Appender {
   turn = audit.take_turn(path, @bookmark.take())

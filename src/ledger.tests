@@ -1,4 +1,5 @@
 import system { Disks, FakeDisk }
+import tasks
 import unix { FakeProcess }
 import ./audit { Ended, Ending, Launch, Refused, Submission }
 
@@ -62,8 +63,8 @@ test "a later turn has just what the log then holds, whether it grew or was rota
       ProcessControl = FakeProcess.new() {
   line = Step.launch(0, true).line(1)
   io.save("log", each("{line}\n", line, line[..9]))
-  var ledger = Ledger()
-  ledger.pass(ledger.take_turn("log"))
+  var ledger = read_ahead("log")
+  if each(false, true) { ledger.pass(ledger.take_turn("log")) }
 
   match each(0..3) {
     0 => io.rename("log", "rotated")
@@ -77,4 +78,24 @@ test "a later turn has just what the log then holds, whether it grew or was rota
 
   _ = ledger.take_turn("log")
   expect ledger.drawings == load("log").drawings
+}
+
+test "a log that's emptied while it's read ahead is read again"
+    with Fs, Disk, Disks, FileInfo, FileControl = FakeDisk.new(),
+      ProcessControl = FakeProcess.new() {
+  io.save("log", "{Step.launch(0, true).line(1)}\n".repeat(3))
+  _ = simulate(
+    only: [],
+    () => tasks.all(
+      () => {
+        var ledger = read_ahead("log")
+        turn = ledger.take_turn("log")
+        expect ledger.drawings.size == if turn.size == 0 { 0 } else { 3 }
+      },
+      () => {
+        var turn = audit.take_turn("log")
+        turn.cut_to(0)
+      },
+    ),
+  )
 }

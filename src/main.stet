@@ -334,6 +334,7 @@ fn run_approved(policy: Policy, submission: Submission, approval: Approval) -> u
     // The requester's limits could stop the reading of a long log, or the record of a refusal.
     for limit in Limit.all { _ = limit.try_set() }
     waker.with_waker(() => {
+      drawn = ledger.read_ahead(policy.log_path())
       (turn, _) = admit(policy, submission, approval, edit drawn)
       drawn.pass(turn)
     })
