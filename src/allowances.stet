@@ -1,11 +1,16 @@
 // What a request draws on a policy's allowances, how much of them is used, and whether it fits.
 import printf
 import time { Date }
+import ./allowance_meaning {
+  count_days, counts_against, end_of_days, first_day, has_day, is_asked_for, is_covered, is_drawn,
+  is_end, is_exceeded, was_taken,
+}
 import ./audit { Draw, Period }
 import ./clauses { Allowance, Clause }
 import ./ledger { Drawing }
+import ./meaning { is_in_force }
 import ./refusals { Refusal }
-import ./requests { Request }
+import ./requests { Argument, Request }
 
 pub fn any_in_force(policy: [Clause], request: Request) -> Bool {
   policy.any(clause => clause.rule.value is :allowance(_) and clause.applies_to(request))
@@ -13,6 +18,21 @@ pub fn any_in_force(policy: [Clause], request: Request) -> Bool {
 
 // There's one for each allowance that's in force.
 pub fn draws_for(policy: [Clause], request: Request) -> List<Draw> {
+  // The launch will count for just the allowances, and the days, that it was judged by.
+  claim every clause in policy {
+    if clause.rule.value is :allowance(rule) and is_in_force(clause, request) {
+      any draw in result { is_draw_for(draw, clause.id, rule, request) }
+    }
+  }
+
+  claim every draw in result {
+    any clause in policy {
+      clause.rule.value is :allowance(rule)
+        and is_in_force(clause, request)
+        and is_draw_for(draw, clause.id, rule, request)
+    }
+  }
+
   var draws = List<Draw>()
   for clause in policy {
     if clause.rule.value is :allowance(rule) and clause.applies_to(request) {
@@ -23,10 +43,24 @@ pub fn draws_for(policy: [Clause], request: Request) -> List<Draw> {
   draws
 }
 
+spec fn is_draw_for(draw: Draw, id: Text, rule: Allowance, request: Request) -> Bool {
+  draw.clause == id and is_period_of(draw.period, rule, request)
+}
+
+spec fn is_period_of(period: Period?, rule: Allowance, request: Request) -> Bool {
+  every day: Int {
+    (period is some(days) and has_day(days, day)) == is_asked_for(day, rule, request)
+  }
+}
+
 // It's from the earliest date to the latest, whichever of the two options gives them.
 fn period_of(rule: Allowance, request: Request) -> Period? {
+  claim is_period_of(result, rule, request)
+
   var found: Period? = none
-  for argument in request.arguments {
+  for at, argument in request.arguments {
+    invariant is_span_of(found, rule, request.arguments[..at])
+
     if (argument.name == rule.from or argument.name == rule.to) and argument.value is :date(day) {
       so_far = found else Period { first: day, last: day }
       found = Period { first: min(so_far.first, day), last: max(so_far.last, day) }
@@ -36,10 +70,28 @@ fn period_of(rule: Allowance, request: Request) -> Period? {
   found
 }
 
+spec fn is_span_of(found: Period?, rule: Allowance, given: [Argument]) -> Bool {
+  (every each in given {
+    if is_end(each.name, rule) and each.value is :date(day) {
+      found is some(period) and period.first <= day <= period.last
+    }
+  })
+    and if found is some(period) {
+      (any each in given {
+        is_end(each.name, rule) and each.value == :date(period.first)
+      }) and any each in given { is_end(each.name, rule) and each.value == :date(period.last) }
+    }
+}
+
 // What some launches have taken of one allowance.
 type Used { runs: Int = 0, periods: List<Period> = [] }
 
 fn Used.add(edit self, id: Text, draws: [Draw]) {
+  claim @runs == old @runs + 1
+  claim every day: Int {
+    is_covered(day, @periods) == (is_covered(day, old @periods) or is_drawn(day, id, draws))
+  }
+
   @runs += 1
   for draw in draws {
     if draw.clause == id and draw.period is some(period) { @periods.push(period) }
@@ -58,15 +110,43 @@ fn account_of(requester: Int, rule: Allowance) -> Int? {
 
 // A day counts once, however many of the periods cover it.
 fn days_in(take periods: List<Period>) -> Int {
+  claim result == count_days(day => is_covered(day, old periods))
+
+  spec given = periods
   periods.sort_by_int(period => period.first.day_number())
-  var days = 0, counted_up_to = Int.min_value()
-  for period in periods {
+  prove every day: Int { is_covered(day, periods) == is_covered(day, given) }
+
+  var days = 0, counted_up_to = first_day
+  for at, period in periods {
+    invariant first_day <= counted_up_to <= end_of_days
+    invariant every done in periods[..at] { done.last.day_number() < counted_up_to }
+    invariant days == days_before(counted_up_to, given)
+
     first_new = max(counted_up_to, period.first.day_number())
-    counted_up_to = max(counted_up_to, period.last.day_number() + 1)
-    days += counted_up_to - first_new
+    end = max(counted_up_to, period.last.day_number() + 1)
+    proof count_stretch(given, counted_up_to, first_new, false)
+    proof count_stretch(given, first_new, end, true)
+    days += end - first_new
+    counted_up_to = end
   }
 
+  proof count_stretch(given, counted_up_to, end_of_days, false)
   days
+}
+
+spec fn days_before(end: Int, periods: [Period]) -> Int {
+  range_list(first_day, end).count(day => is_covered(day, periods))
+}
+
+// A stretch of days that are all covered adds its length, and one with none adds nothing.
+proof fn count_stretch(periods: [Period], start: Int, end: Int, are_covered: Bool) {
+  require first_day <= start <= end
+  require every day in start..end { is_covered(day, periods) == are_covered }
+  claim days_before(end, periods)
+    == days_before(start, periods) + if are_covered { end - start } else { 0 }
+  decreases end - start
+
+  if start < end { count_stretch(periods, start, end - 1, are_covered) }
 }
 
 // Names the first allowance that the request would break, after the launches in `drawings`.
@@ -77,11 +157,16 @@ pub fn find_refusal(
   drawings: [Drawing],
   now: Moment,
 ) -> Refusal? {
+  claim (result is none)
+    == every clause in policy { not is_exceeded(clause, request, requester, drawings, now) }
+  claim if result is some(refusal) {
+    any clause in policy {
+      clause.id == refusal.clause and is_exceeded(clause, request, requester, drawings, now)
+    }
+  }
+
   for clause in policy {
-    :allowance(rule) = clause.rule.value else continue
-    if not clause.applies_to(request) { continue }
-    if objection(rule, request, used_by(requester, clause.id, rule, drawings, now))
-        is some(reason) {
+    if objection(clause, request, requester, drawings, now) is some(reason) {
       return Refusal { clause: clause.id, reason }
     }
   }
@@ -90,6 +175,12 @@ pub fn find_refusal(
 }
 
 fn used_by(requester: Int, id: Text, rule: Allowance, drawings: [Drawing], now: Moment) -> Used {
+  spec counted = drawings.filter(drawing => counts_against(requester, drawing, id, rule, now))
+  claim result.runs == counted.size
+  claim every day: Int {
+    is_covered(day, result.periods) == was_taken(day, id, counted)
+  }
+
   account = account_of(requester, rule)
   var used = Used {}
   for drawing in drawings {
@@ -101,11 +192,23 @@ fn used_by(requester: Int, id: Text, rule: Allowance, drawings: [Drawing], now: 
   used
 }
 
-fn objection(rule: Allowance, request: Request, used: Used) -> Text? {
+fn objection(
+  clause: Clause,
+  request: Request,
+  requester: Int,
+  drawings: [Drawing],
+  now: Moment,
+) -> Text? {
+  claim (result is not none) == is_exceeded(clause, request, requester, drawings, now)
+
+  :allowance(rule) = clause.rule.value else return none
+  if not clause.applies_to(request) { return none }
+
   // Without one of its ends, the period would be whatever the tool chooses.
   if rule.from is some(from) and not request.has(from) { return "{from} is required" }
   if rule.to is some(to) and not request.has(to) { return "{to} is required" }
 
+  used = used_by(requester, clause.id, rule, drawings, now)
   if rule.max_runs is some(most) and used.runs >= most {
     return "{used.runs + 1} of {most} runs within {rule.within_hours} hours"
   }

@@ -273,6 +273,12 @@ fn run_request(policy_path: Path, words: [Text]) -> u8 {
     judged == words and any policies.load returned loaded { identical(loaded, policy) }
   }
 
+  claim before run_approved(policy, submission, approval) {
+    is_this_submission(submission, words) and any approved_command(judged_by, _) returned approved {
+      identical(judged_by, policy) and identical(approved, approval)
+    }
+  }
+
   claim before audit.append(turn, _) {
     any policies.load returned policy { turn.file.name == policy.log_path().display() }
   }
@@ -295,7 +301,8 @@ fn run_request(policy_path: Path, words: [Text]) -> u8 {
 
   claim before audit.append(_, record) {
     record is not :refusal(_)
-      or any approved_command failed refusal { is_record_of(refusal, record) }
+      or (any approved_command failed refusal { is_record_of(refusal, record) })
+      or any allowances.find_refusal returned some(refusal) { is_record_of(refusal, record) }
   }
 
   // If the clauses refused the request, the record has the clause and the reason that they gave.
@@ -320,13 +327,39 @@ fn run_request(policy_path: Path, words: [Text]) -> u8 {
     return report_refusal(refusal.clause, refusal.reason_for_requester())
   }
 
-  run_approved(policy, submission, approval) catch Refusal(refusal) {
-    report_refusal(refusal.clause, refusal.reason)
-  }
+  run_approved(policy, submission, approval)
 }
 
-// Fails with a Refusal, which has been logged, if the request breaks an allowance.
 fn run_approved(policy: Policy, submission: Submission, approval: Approval) -> u8 {
+  // The allowances are judged for this policy, request and requester.
+  claim before allowances.find_refusal(clauses, request, requester, _, _) {
+    identical(clauses, policy.clauses)
+      and request == approval.request
+      and requester == (submission.sudo_user else submission.user)
+  }
+
+  // A launch is logged with its draws, and with a time at which the allowances had room for it.
+  // No other turn at the log has been taken since that was judged.
+  claim before audit.append(_, record) {
+    if record is :launch(launched) {
+      launched.draws == allowances.draws_for(policy.clauses, approval.request)
+        and (last allowances.find_refusal(_, _, _, _, now) returned none and now == launched.time)
+        and after audit.take_turn returned _ { allowances.find_refusal returned none }
+    }
+  }
+
+  // A refusal is logged with its clause and reason, or else the wrapper fails.
+  claim if succeeds {
+    after allowances.find_refusal returned some(refusal) {
+      result == 126 and any audit.append(_, record) returned _ { is_record_of(refusal, record) }
+    }
+  }
+
+  // Unless the wrapper reports a failure of its own, the log says how the request ended.
+  claim if succeeds and result != 125 {
+    any audit.append(_, record) returned _ { record is :refusal(_) | :ending(_) }
+  }
+
   // Like any refusal, one by an allowance doesn't depend on whether the tool could be started. So
   // they're judged before that's arranged, as well as in the turn that logs the launch.
   var drawn = Ledger()
@@ -337,7 +370,9 @@ fn run_approved(policy: Policy, submission: Submission, approval: Approval) -> u
       drawn = ledger.read_ahead(policy.log_path())
       (turn, _) = admit(policy, submission, approval, edit drawn)
       drawn.pass(turn)
-    })
+    }) catch Refusal(refusal) {
+      return report_refusal(refusal.clause, refusal.reason)
+    }
   }
 
   inheritance.reset()
@@ -367,6 +402,8 @@ fn admit(
 }
 
 fn log_refusal(take turn: io.Appender, request: Submission, refusal: Refusal, time: Moment) {
+  proved require turn.added.is_empty()
+
   refused = Refused { time, request, clause: refusal.clause, reason: refusal.reason }
   audit.append(turn, :refusal(refused))
 }
@@ -402,15 +439,29 @@ fn launch(
   edit drawn: Ledger,
   streams: Relays,
 ) -> u8 {
+  // These are its part of run_approved's claims.
+  claim if succeeds {
+    after allowances.find_refusal returned some(refusal) {
+      result == 126 and any audit.append(_, record) returned _ { is_record_of(refusal, record) }
+    }
+  }
+
+  claim if succeeds and result != 125 {
+    any audit.append(_, record) returned _ { record is :refusal(_) | :ending(_) }
+  }
+
   // The requester may never read, so the ending's record doesn't wait for that.
-  claim before Relays.finish(_) { audit.append.calls.size == 2 }
+  claim before Relays.finish(_) { audit.append.calls.size == 2 or audit.take_turn failed }
 
   left = leftovers.watch() else return report(exit_failed, "the tool's processes can't be tracked")
   log = policy.log_path()
   id = audit.new_run_id()
   _mark = audit.mark_running(log, id)
   draws = allowances.draws_for(policy.clauses, approval.request)
-  (turn, time) = admit(policy, submission, approval, edit drawn)
+  (turn, time) = admit(policy, submission, approval, edit drawn) catch Refusal(refusal) {
+    return report_refusal(refusal.clause, refusal.reason)
+  }
+
   record = Launch { time, id, request: submission, command: approval.command, draws }
   audit.append(turn, :launch(record))
   drawn = Ledger()  // It may be large, and the tool may run for long.
@@ -473,6 +524,8 @@ fn report_ending(ending: Ending) -> u8 {
 }
 
 fn report_refusal(clause: Str, reason: Str) -> u8 {
+  claim result == 126
+
   report(exit_refused, "refused by clause {clause}: {reason}")
 }
 

@@ -66,7 +66,7 @@ pub spec fn holds(rule: Rule, given: [Argument]) -> Bool {
   }
 }
 
-spec fn is_given(name: Str, given: [Argument]) -> Bool {
+pub spec fn is_given(name: Str, given: [Argument]) -> Bool {
   any each in given { each.name == name }
 }
 
