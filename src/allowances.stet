@@ -174,6 +174,29 @@ pub fn find_refusal(
   none
 }
 
+// Once a launch that was let through is in the log, its requester is still within the allowance.
+pub proof fn no_launch_goes_over(
+  clause: Clause,
+  rule: Allowance,
+  request: Request,
+  earlier: [Drawing],
+  launch: Drawing,
+) {
+  require clause.rule.value == :allowance(rule) and is_in_force(clause, request)
+  require not is_exceeded(clause, request, launch.requester, earlier, launch.time)
+  require every draw in launch.draws {
+    draw.clause != clause.id or is_draw_for(draw, clause.id, rule, request)
+  }
+
+  spec counted = (earlier + [launch]).filter(
+    drawing => counts_against(launch.requester, drawing, clause.id, rule, launch.time)
+  )
+  claim if rule.max_runs is some(most) { counted.size <= most }
+  claim if rule.max_days is some(most) {
+    count_days(day => was_taken(day, clause.id, counted)) <= most
+  }
+}
+
 fn used_by(requester: Int, id: Text, rule: Allowance, drawings: [Drawing], now: Moment) -> Used {
   spec counted = drawings.filter(drawing => counts_against(requester, drawing, id, rule, now))
   claim result.runs == counted.size

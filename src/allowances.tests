@@ -1,4 +1,6 @@
+import format { Flat }
 import json
+import ./clauses { Rule, Sharing }
 import ./samples { sample_request }
 
 const by_days = "'max_days': 100, 'from': '--from', 'to': '--to'"
@@ -120,4 +122,43 @@ test "the first allowance that's in force and broken is named, and each needs bo
   expect refusal_of("--names", policy, drawings) == "b: 2 of 1 runs within 24 hours"
   expect refusal_of(each("", "--to 2026-01-01"), policy, drawings) == "a: --from is required"
   expect refusal_of("--from 2026-01-01", policy, drawings) == "a: --to is required"
+}
+
+type Small = Int where 0 <= it <= 5
+
+// A request for some days of January, which comes this many hours after the one before it.
+data Attempt { hours_later: Small, is_other_user: Bool, from: Small, to: Small }
+
+test "however requests are split up, one is refused just if it would take someone over" (
+  attempts: List<Attempt>,
+  is_shared: Bool,
+) {
+  per: Sharing = if is_shared { :everyone } else { :requester }
+  rule = Allowance { within_hours: 6, max_runs: 3, max_days: 4, from: "--from", to: "--to", per }
+  policy = [Clause { id: "8", rule: Flat(Rule.allowance(rule)) }]
+  var drawings = List<Drawing>(), launched = List<(Int, Attempt)>(), hour = 0
+  for attempt in attempts {
+    hour += attempt.hours_later
+    var runs = 0, days = Set<Int>()
+    for (at_hour, taken) in launched + [(hour, attempt)] {
+      if hour - at_hour >= 6 { continue }
+      if not is_shared and taken.is_other_user != attempt.is_other_user { continue }
+      runs += 1
+      for day in min(taken.from, taken.to)..=max(taken.from, taken.to) { days.add(day) }
+    }
+
+    request = sample_request("--from 2026011{attempt.from} --to 2026-01-1{attempt.to}")
+    requester = if attempt.is_other_user { 1002 } else { 1001 }
+    time = now + 1h * hour
+    reason = find_refusal(policy, request, requester, drawings, time)?.reason
+    if runs > 3 {
+      expect reason == "{runs} of 3 runs within 6 hours"
+    } else if days.size > 4 {
+      expect reason == "{days.size} of 4 days within 6 hours"
+    } else {
+      expect reason is none
+      launched.push((hour, attempt))
+      drawings.push(Drawing { time, requester, draws: draws_for(policy, request) })
+    }
+  }
 }
