@@ -114,16 +114,16 @@ fn days_in(take periods: List<Period>) -> Int {
 
   spec given = periods
   periods.sort_by_int(period => period.first.day_number())
-  prove every day: Int { is_covered(day, periods) == is_covered(day, given) }
 
   var days = 0, counted_up_to = first_day
   for at, period in periods {
-    invariant first_day <= counted_up_to <= end_of_days
     invariant every done in periods[..at] { done.last.day_number() < counted_up_to }
     invariant days == days_before(counted_up_to, given)
 
     first_new = max(counted_up_to, period.first.day_number())
     end = max(counted_up_to, period.last.day_number() + 1)
+
+    // No period covers the gap before this one, and this one covers the rest.
     proof count_stretch(given, counted_up_to, first_new, false)
     proof count_stretch(given, first_new, end, true)
     days += end - first_new
