@@ -36,8 +36,9 @@ def running(script):
 
 
 def has_exited(pid):
+    """Whether its parent can see that. Its cmdline is empty a little sooner."""
     try:
-        return Path(f"/proc/{pid}/cmdline").read_bytes() == b""
+        return Path(f"/proc/{pid}/stat").read_text().rpartition(")")[2].split()[0] in "ZX"
     except OSError:
         return True
 
