@@ -1,11 +1,11 @@
 # Notes
 
 ## Open questions
-- **Should a launch count days for a clause that had no `max_days` at the time?** We assume not. Such a
-  clause names no date options, so the launch's record has no period, and it counts only as a run. That
-  matters when `max_days` is added later, or when policies share an id and only some have it. The
-  alternative is to read the dates out of the recorded command, which another policy may describe
-  differently.
+- **Do the clauses judge a default as if I had typed it?** We assume so, since rules 1, 4 and 11 are about
+  what the tool gets. So a default meets a `when`, and is refused if it's forbidden, out of range or
+  approved by no clause in force. Such a policy is still valid. One result is that a clause which forbids
+  an option with a default refuses every request that it's in force for. The alternative is to leave the
+  default out there, but then the tool would choose for itself again.
 
 ## Rules that must always hold
 1. Nothing runs unless the reviewers approved every argument, and no clause is broken.
@@ -23,6 +23,9 @@
     time or killed.
 12. An allowance never permits what the policy would refuse without it.
 13. I'm never refused for launches that don't count against me.
+14. A value that I type is never replaced by a default, or joined by one.
+15. I'm never told that an option with a default is required.
+16. A policy with no defaults gives the answers that it gave before there were defaults.
 
 ## Other rules
 - A refusal that no written clause causes names a standing one: `unknown-option`, `ambiguous-option`,
@@ -35,6 +38,12 @@
 - An option that `repeats` keeps its values in order. Any other counts once if it's repeated with the
   same value, and is refused if the values differ. Two spellings of one path are the same value, so a
   decision may confirm a guess that two private paths lead to one place.
+- An option that I leave out gets its default, which is read, judged and counted as if I had typed it.
+  A refusal doesn't say that the value was a default. A record's words are only those that I typed.
+- A policy is invalid if a flag or an operand has a default, or if a default isn't a string, is empty,
+  can't be read as its option's kind or is a relative path.
+- A path's default is resolved for each request that uses it. If that fails, the request is refused as
+  `bad-path`, and the policy is still valid.
 - A date is 2026-03-31 or 20260331, and a number is a whole one in decimal. Ranges include their ends.
 - All the dates that one `dates` clause judges have to be in the same range.
 - A value is refused if it's empty or isn't UTF-8, and so is `-` for a path.
@@ -81,6 +90,7 @@
   at hand. The requester is SUDO_UID, or else the user's id.
 - A period runs from the earliest to the latest date of `from` and `to`, and a day counts once. Someone
   who is already above a maximum, as after it's lowered, is refused even for days that they've had.
+- A launch made while its clause had no `max_days` counts as a run, and as no days.
 - A missing log or a damaged line counts for nothing. If the log can't be read, `run` and `usage` exit
   with 125, and `check` warns and counts no earlier launch. With no allowance in force, `run` and
   `check` don't read the log's records.
