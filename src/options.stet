@@ -10,7 +10,16 @@ import ./refusals { StandingClause }
 pub type Kind = flag | text | number | date | path
 
 // One of the tool's options, such as --from or -v, or an operand, which is named as in FILE.
-pub data Option is Json { name: Text, aliases: List<Text> = [], kind: Kind, repeats: Bool = false }
+pub data Option {
+  name: Text,
+  aliases: List<Text> = [],
+  kind: Kind,
+  repeats: Bool = false,
+  default: Text? = none,  // what a request that leaves it out is taken to have typed
+}
+
+// A null default would leave the choice to the tool unnoticed.
+pub Option is Json { null_is_none = false }
 
 // One use of an option in a command line. `option` is its position in the description, and `text`
 // is its value as it was typed, which is empty for a flag.

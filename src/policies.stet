@@ -141,6 +141,24 @@ fn check_options(described: [Option]) {
     }
 
     add_names(edit names, option)
+    check_default(option)
+  }
+}
+
+fn check_default(option: Option) {
+  text = option.default else return
+  insist(not is_operand(option.name), "the operand {option.name} can't have a default")
+  insist(option.kind is not :flag, "the flag {option.name} can't have a default")
+  if option.kind is :path {
+    // Where it leads can change, so that's left to each request that uses it.
+    insist(
+      text.starts_with("/") and is_exact_word(text),
+      "the default of {option.name} must be an absolute path",
+    )
+  } else {
+    _ = requests.parse_value(option, text, Map()) catch refusal {
+      fail InvalidPolicy { reason: "the default of {refusal.reason}" }
+    }
   }
 }
 

@@ -101,6 +101,47 @@ test "anything else in an allowance makes the policy invalid" {
   expect problem_with_allowance("'max_runs': 1") is not none
 }
 
+// Returns why the example is invalid with one more option, or none if it isn't. `default` is JSON.
+fn problem_with_default(name: Str, kind: Kind, default: Str) -> Text? {
+  option = `{` + "'name': '{name}', 'kind': '{kind.name}', 'default': {default}".replace("'", `"`)
+  last = `"--run-hook", "kind": "text"}`
+  _ = parse(example.replace(last, "{last}, {option}}")) catch e { return e.reason }
+  none
+}
+
+test "a default is written as it could be typed" {
+  (kind, default) = each<(Kind, Str)>(
+    (:text, each("'csv'", "'-'", "' '", "'--to=é'")),
+    (:number, each("'1000'", "'+007'", "'-1'")),
+    (:date, each("'20261231'", "'2026-12-31'")),
+    (:path, each("'/'", "'/no/such/../file'")),
+  )
+  expect problem_with_default(each("--new", "-x"), kind, default) is none
+}
+
+test "a flag or an operand can't have a default" {
+  default = each("'true'", "''")
+  expect problem_with_default("--new", :flag, default) == "the flag --new can't have a default"
+  expect problem_with_default("NEW", :text, default) == "the operand NEW can't have a default"
+}
+
+test "a default that couldn't be typed, or is a relative path, is reported with its option" {
+  (kind, default, problem) = each<(Kind, Str, Str)>(
+    (each<Kind>(:text, :number, :date), "''", "can't be empty"),
+    (:text, `'a\u0000'`, "isn't valid text"),
+    (:number, each("'1.5'", "' 1'", "'99999999999999999999'"), "needs a whole number"),
+    (:date, each("'2026-02-30'", "'today'"), "needs a date, as in 2026-03-31"),
+    (:path, each("''", "'-'", "'a.csv'", "'./a.csv'", `'/a\u0000'`), "must be an absolute path"),
+  )
+  expect problem_with_default("--new", kind, default) == "the default of --new {problem}"
+}
+
+test "a default that isn't a string makes the policy invalid" {
+  default = each("null", "20261231", "true", "['1']", "[]", "\{}")
+  expect problem_with_default("--new", each(Kind.all), default) is some(reason)
+    and reason.contains("default")
+}
+
 test "fixed words can't make the tool misread the request" {
   words = each<List<Text>>(["--"], ["--", "ledger"], ["--format"], ["--form"], ["-eo"])
   expect parse(with_fixed_words(words)) fails InvalidPolicy { .. }

@@ -92,7 +92,7 @@ fn parse_option(option: Option, texts: [Text], places: Places) -> List<Argument>
   arguments
 }
 
-fn parse_value(option: Option, text: Str, places: Places) -> Value {
+pub fn parse_value(option: Option, text: Str, places: Places) -> Value {
   claim value_of(option.kind, text, places) == if succeeds { result } else { none }
 
   // Many tools take an empty filter for no filter.
