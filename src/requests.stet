@@ -32,7 +32,7 @@ pub fn parse(
     is_read_as(description, rewriting.words_for(result.arguments), result.arguments)
   }
 
-  found = scan(description, words)
+  found = with_defaults(description, scan(description, words))
   places = look_up(description, found, resolve)
   request = request_for(description, found, places)
   proof if is_well_described(description) {
@@ -41,6 +41,17 @@ pub fn parse(
   }
 
   request
+}
+
+// From here on a default is like a value that was typed, so it's resolved and judged as one.
+fn with_defaults(description: [Option], take found: List<Use>) -> List<Use> {
+  for at, option in description {
+    if option.default is some(text) and not found.any(use => use.option == at) {
+      found.push(Use { option: at, text })
+    }
+  }
+
+  found
 }
 
 fn look_up(

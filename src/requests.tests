@@ -8,15 +8,15 @@ const tool: List<Option> = [
   Option { name: "ACCOUNT", kind: :text, repeats: true },
 ]
 
-fn request_of(words: [Text]) -> Request {
-  parse(tool, words, text => {
+fn request_of(words: [Text], description: [Option] = tool) -> Request {
+  parse(description, words, text => {
     if text == "lost" { fail Unresolved { reason: "it's lost" } }
     RealPath { text: "/here/{text.trim_prefix("/here/")}" }
   })
 }
 
-fn rewritten(line: Str) -> Text {
-  request_of(line.words().map(word => "{word}")).words().join(" ")
+fn rewritten(line: Str, description: [Option] = tool) -> Text {
+  request_of(line.words().map(word => "{word}"), description).words().join(" ")
 }
 
 test "a request is rewritten with full names, in the description's order" {
@@ -59,6 +59,42 @@ test "a path that doesn't resolve is refused" {
     reason: "--output: it's lost",
     path_option: "--output",
   }
+}
+
+// The tool, with defaults for some of its options.
+fn tool_with(defaults: [(Str, Str)]) -> List<Option> {
+  tool.map(option => Option {
+    ..option,
+    default: defaults.first_where(each => each.0 == option.name)?.1,
+  })
+}
+
+test "an option that's left out gets its default, in its usual form and place" {
+  described =
+    tool_with([("--from", "20261231"), ("--limit", "+01"), ("--output", "/here/a"), ("-t", "-v")])
+  expect rewritten("b -vc x", described)
+    == "--from=2026-12-31 --limit=1 --column=x --output=/here/a --verbose -t-v -- b"
+}
+
+test "a typed value takes the default's place, even if the option repeats" {
+  described = tool_with([("--limit", "1000"), ("--column", "a,b")])
+  expect rewritten("", described) == "--limit=1000 --column=a,b"
+  expect rewritten("-n5 -cx --col y", described) == "--limit=5 --column=x --column=y"
+}
+
+test "a word that only looks like an option doesn't keep its default out" {
+  described = tool_with([("--limit", "1000")])
+  expect rewritten("-c --limit=5 -- -n5", described) == "--limit=1000 --column=--limit=5 -- -n5"
+}
+
+test "a default doesn't stand in for a value that's refused" {
+  described = tool_with([("--limit", "1"), ("--column", "a"), ("--output", "/here/a")])
+  (line, clause) = each(
+    (each("--column=", "-nx", "-n", "-o-"), "bad-value"),
+    ("-o lost", "bad-path"),
+    ("-n1 -n2", "conflicting-values"),
+  )
+  expect rewritten(line, described) fails Refusal { clause, .. }
 }
 
 type Style = long_joined | long_apart | short_joined | short_apart
@@ -104,6 +140,20 @@ table Prefix | text: Str {
   title      | "-vt"
   output     | "--out="
   limit      | "-n-1"
+}
+
+test "defaults only add to what's typed, and only for the options that are left out" (
+  parts: List<(Prefix, Text)>,
+) {
+  words = parts.map(part => "{part.0.text}{part.1}")
+  defaults: List<(Str, Str)> = [("--limit", "7"), ("--column", "a"), ("--output", "/here/a")]
+  typed = request_of(words) catch refusal {
+    expect request_of(words, tool_with(defaults)) fails refusal
+    return
+  }
+
+  added = defaults.filter(each => not typed.has(each.0)).map(each => "{each.0}={each.1}")
+  expect request_of(words, tool_with(defaults)) == request_of(added + words)
 }
 
 test "the rewritten words mean the same request" (parts: List<(Prefix, Text)>) {
