@@ -138,7 +138,8 @@ pub spec fn may_spell(word: Str, option: Option) -> Bool {
   }
 }
 
-// What the proofs need of a description: no two options share a name, and each name can be typed.
+// What the proofs need of a description: no two options share a name, each name can be typed, and
+// no operand has a default.
 pub spec fn is_well_described(options: [Option]) -> Bool {
   (every option in options { is_well_named(option) }) and every later, option in options {
     every at in 0..later { not shares_name(options[at], option) }
@@ -149,7 +150,7 @@ pub spec fn is_well_named(option: Option) -> Bool {
   if option.name.starts_with("-") {
     is_long_name(option.name) or is_short_name(option.name)
   } else {
-    option.kind is not :flag and option.aliases.is_empty()
+    option.kind is not :flag and option.aliases.is_empty() and option.default is none
   }
 }
 

@@ -9,7 +9,16 @@ import ./requests { Argument, Places, Value }
 // The request's arguments, or none if it can't be read. Since it goes only by each option's texts,
 // the spellings that spellings.stet proves alike make the same request.
 pub spec fn arguments_in(options: [Option], words: [Text], places: Places) -> List<Argument>? {
-  arguments_of(options, try texts_in(options, words), places, options.size)
+  arguments_of(options, or_defaults(options, try texts_in(options, words)), places, options.size)
+}
+
+// Each option's texts as they were typed, or its default if none was.
+pub spec fn or_defaults(options: [Option], typed: [List<Text>]) -> List<List<Text>> {
+  range_list(0, options.size).map(at => or_default(options[at], typed.get(at) else []))
+}
+
+pub spec fn or_default(option: Option, typed: List<Text>) -> List<Text> {
+  if typed.is_empty() and option.default is some(text) { [text] } else { typed }
 }
 
 // The arguments of the first `count` options.

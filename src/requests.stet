@@ -5,7 +5,9 @@ import ./command_lines { is_well_described }
 import ./options { Option, Use, is_operand, scan, texts_by_option }
 import ./real_paths { RealPath, Unresolved }
 import ./refusals { Refusal, StandingClause }
-import ./request_meaning { arguments_for, arguments_of, is_read_as, plain_text, value_of }
+import ./request_meaning {
+  arguments_for, arguments_of, is_read_as, or_default, or_defaults, plain_text, value_of,
+}
 import ./rewriting
 import ./well_formed
 
@@ -45,7 +47,14 @@ pub fn parse(
 
 // From here on a default is like a value that was typed, so it's resolved and judged as one.
 fn with_defaults(description: [Option], take found: List<Use>) -> List<Use> {
+  spec typed = texts_by_option(old found, description.size)
+  claim texts_by_option(result, description.size) == or_defaults(description, typed)
+
   for at, option in description {
+    invariant every other, texts in texts_by_option(found, description.size) {
+      texts == if other < at { or_default(description[other], typed[other]) } else { typed[other] }
+    }
+
     if option.default is some(text) and not found.any(use => use.option == at) {
       found.push(Use { option: at, text })
     }

@@ -5,7 +5,7 @@ import ./command_lines {
   long_option, named_option, read_in_two, read_letters, read_word, read_words, texts_in, unread,
 }
 import ./options { Option }
-import ./request_meaning { arguments_for, arguments_in, arguments_of, value_of }
+import ./request_meaning { arguments_for, arguments_in, arguments_of, or_defaults, value_of }
 import ./requests { Places, Value }
 
 // Whether these words give the option at this position that value, which for a flag is empty.
@@ -162,7 +162,13 @@ pub proof fn any_form_of_a_value_will_do(
   claim arguments_in(options, one, places) == arguments_in(options, other, places)
 
   if texts_in(options, one) is some(a) and texts_in(options, other) is some(b) {
-    same_values_make_same_arguments(options, a, b, places, options.size)
+    same_values_make_same_arguments(
+      options,
+      or_defaults(options, a),
+      or_defaults(options, b),
+      places,
+      options.size,
+    )
   }
 }
 

@@ -3,7 +3,7 @@ import ./command_lines {
   Reading, is_well_described, operand_from, read_letters, read_word, read_words, texts_in, unread,
 }
 import ./options { Option }
-import ./request_meaning { arguments_for, arguments_in, arguments_of }
+import ./request_meaning { arguments_for, arguments_in, arguments_of, or_defaults }
 import ./requests { Argument, Places }
 import ./rewriting { can_be_written, fits, next_operand }
 
@@ -14,7 +14,8 @@ pub proof fn requests_can_be_written(options: [Option], words: [Text], places: P
   }
 
   words_fill_operands_in_turn(options, words)
-  if texts_in(options, words) is some(texts) {
+  if texts_in(options, words) is some(typed) {
+    texts = or_defaults(options, typed)
     arguments_fit(options, texts, places, options.size)
     operands_are_in_turn(options, texts, places, options.size)
   }
