@@ -8,6 +8,7 @@ import ./command_lines { is_well_described, leaves_options_open, spells_no_optio
 import ./options { Kind, Option, is_operand }
 import ./real_paths
 import ./refusals { StandingClause }
+import ./request_meaning { is_exact, value_of }
 import ./requests { is_exact_word }
 
 pub data Policy is Json {
@@ -42,6 +43,9 @@ pub fn load(source: [u8], path: Text) -> Policy {
   claim if succeeds { is_well_described(result.options) }
   claim if succeeds { leaves_options_open(result.options, result.command) }
   claim if succeeds { spells_no_option(result.options, result.command) }
+  claim if succeeds {
+    every option in result.options { has_no_bad_default(option) }
+  }
 
   policy = parse(source)
   var own_files: List<Text> = [path, policy.log]
@@ -120,6 +124,9 @@ fn insist(holds: Bool, reason: Str) {
 
 fn check_options(described: [Option]) {
   claim if succeeds { is_well_described(described) }
+  claim if succeeds {
+    every option in described { has_no_bad_default(option) }
+  }
 
   var names = Set<Text>(), has_repeating_operand = false
   for at, option in described {
@@ -145,7 +152,18 @@ fn check_options(described: [Option]) {
   }
 }
 
+spec fn has_no_bad_default(option: Option) -> Bool {
+  text = option.default else return true
+  option.name.starts_with("-") and match option.kind {
+    :flag => false
+    :path => text.starts_with("/") and is_exact(text)
+    :text | :number | :date => value_of(option.kind, text, Map()) is not none
+  }
+}
+
 fn check_default(option: Option) {
+  claim succeeds == has_no_bad_default(option)
+
   text = option.default else return
   insist(not is_operand(option.name), "the operand {option.name} can't have a default")
   insist(option.kind is not :flag, "the flag {option.name} can't have a default")

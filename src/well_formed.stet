@@ -45,7 +45,7 @@ spec fn is_orderly(options: [Option], reading: Reading) -> Bool {
     and if reading.awaiting is some(at) { not is_operand_at(options, at) } else { true }
 }
 
-proof fn words_fill_operands_in_turn(options: [Option], words: [Text]) {
+pub proof fn words_fill_operands_in_turn(options: [Option], words: [Text]) {
   require is_well_described(options)
   claim if read_words(options, unread(options), words) is some(reading) {
     is_orderly(options, reading)
@@ -78,7 +78,7 @@ proof fn letters_keep_order(options: [Option], reading: Reading, letters: Str) {
   }
 }
 
-proof fn one_option_fits(option: Option, texts: [Text], places: Places) {
+pub proof fn one_option_fits(option: Option, texts: [Text], places: Places) {
   claim if arguments_for(option, texts, places) is some(arguments) {
     (every argument in arguments { fits(argument, option) })
       and arguments.is_empty() == texts.is_empty()
