@@ -50,7 +50,6 @@ pub proof fn no_defaults_add_nothing(options: [Option], words: [Text], places: P
   }
 
   well_formed.words_fill_operands_in_turn(options, words)
-  if texts_in(options, words) is some(typed) { prove or_defaults(options, typed) == typed }
 }
 
 spec fn named(name: Str, arguments: [Argument]) -> List<Argument> {
