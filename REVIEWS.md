@@ -75,3 +75,60 @@ I saw each of these too. They may be deliberate, but could hurt.
 - **A refusal doesn't say that a default caused it.** If `--format` has the default `json`, REQUEST gets
   "--customer-names is forbidden". A default that isn't a string is reported as `options[4].default`,
   without the option's name.
+
+## 2027-01-08, a second review, at 5668cfe
+I found two more bugs, both in stopping a run, and numbered them after those above. Neither lets an
+unapproved argument run, or takes anyone over an allowance.
+
+I tried these on the built program:
+- One failing system call at a time, injected by strace: disk errors, a full disk, and no memory, processes
+  or descriptors. No tool ran unlogged, and none that ran was logged as failing to start.
+- 1,200 runs interrupted or killed at a random moment, and 500 while the log was being rotated.
+- Pipelines as tools, tools that signal their group or leave 1,500 processes, and `approved` as its own tool.
+- Every Unicode character in a request, 30,000 paths, a list of 100,000 values, and paths through /proc.
+- Requests that resemble the wrapper's own options, repeated and misplaced names in a policy, odd
+  environments and time limits, over 1,000 inherited descriptors, and log times in the years 1 and 9999.
+
+I didn't try sudo, a second user, a real service manager or a power cut.
+
+### Bugs, worst first
+**5. If the wrapper's helpers get SIGTERM too, a tool that prints is killed during its grace.**
+- Input: the tool is the script
+  `trap "sleep .3; echo cleaning; rm partial; exit" TERM; echo data > partial; sleep 9 & wait`. While it runs,
+  send SIGTERM to the wrapper and its four helpers, which are the processes that `pidof` lists for the
+  program's file.
+- Right: `cleaning` is printed and `partial` is removed, as when only the wrapper is signaled. NOTES.md says
+  that "the tool gets SIGTERM, and SIGKILL 2 seconds later", and README.md that it "runs on" if a stream
+  can't be written.
+- Seen: in 10 of 10 runs, nothing is printed and the partial export is left behind. The log and the message
+  say only "interrupted", just as they do after a clean stop.
+
+**6. A run that's told to stop takes 8 seconds if its errors go to a reader that has paused.**
+- Input: the tool is `yes`. Send output and errors to one pipe that isn't being read, as in
+  `approved run policy.json 2>&1 | less`. Send the wrapper SIGTERM, SIGINT or SIGHUP.
+- Right: it exits in about a second, as it does with `2>/dev/null`. NOTES.md says that "after a signal to
+  stop, it waits only a second for each stream".
+- Seen: it exits after 8.0 seconds, for each of those signals. The ending is logged correctly.
+
+**Bug 1 has a second input.** If the fork for the tool fails with EAGAIN, as it would at a limit on processes,
+nothing runs. But `run` exits with 125, and the launch stays `UNFINISHED` and counts. I injected that error.
+
+### For the owner to decide
+- **The tool's processes can outlive the time limit.** With a limit of 1 second and the tool
+  `(sleep 3; echo data > late); echo done`, send SIGKILL to the wrapper and its helpers, newest first. `late` is
+  still written. The gap that README.md names, a kill just after the tool's exit, has the same result.
+- **A script's last writer is killed as a leftover.** The bash script `seq 200000 > >(gzip > out.gz)` left a
+  broken archive, and exit code 125, in 50 of 50 runs. `exec > >(tee copy); seq 100000` got 125 in 40 of 100.
+- **An append-only log stops every permitted run.** After `chattr +a`, refusals are still logged, but a
+  permitted request exits with 125 and "access is denied".
+- **Rotating the log just as a record is written fails that run.** With a rename every 10 ms, 21 of 500
+  requests were logged as launches but never ran. Another 15 said that their ending "wasn't logged", though it
+  was. All of those exited with 125.
+- **A requester can fill the log's disk, which would stop everyone's runs.** Nothing limits refusals, and one of
+  15 words, each 130,000 control characters, added 12 MB.
+- **A `one_of` refusal shows the requester every approved value,** which may be a list of accounts.
+- **Ctrl-Z in `approved run … | less` leaves the terminal with no prompt,** since only the pager stops.
+  Ctrl-C brings the prompt back, but interrupts the export.
+- **SIGUSR1 or SIGALRM kills the wrapper and the tool at once,** with no grace and no ending.
+- **A policy may name itself as its `log`.** Its first run then makes it invalid.
+- **`log`, `check` and `usage` exit with 101 under `>/dev/full`.** README.md gives 125 for a failure.
