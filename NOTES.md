@@ -1,11 +1,7 @@
 # Notes
 
 ## Open questions
-- **Do the clauses judge a default as if I had typed it?** We assume so, since rules 1, 4 and 11 are about
-  what the tool gets. So a default meets a `when`, and is refused if it's forbidden, out of range or
-  approved by no clause in force. Such a policy is still valid. One result is that a clause which forbids
-  an option with a default refuses every request that it's in force for. The alternative is to leave the
-  default out there, but then the tool would choose for itself again.
+None.
 
 ## Rules that must always hold
 1. Nothing runs unless the reviewers approved every argument, and no clause is broken.
