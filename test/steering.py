@@ -1,5 +1,6 @@
 #!/usr/bin/env python3
 """An export can't steer a later run, since a policy can't approve a folder that runs depend on."""
+import itertools
 import shutil
 from harness import *
 
@@ -44,3 +45,60 @@ for name in [wrapper, "./shortcut"]:
     result = subprocess.run(line, executable=name, capture_output=True, text=True, timeout=60)
     expect_invalid(result, str(wrapper))
 expect(approved("check", "policy").returncode, 0)
+
+# Wherever a policy gives a path, it's invalid just if the system's way there enters the folder.
+for folder in ["out/deep", "outside"]:
+    os.mkdir(folder)
+links = {
+    "in": "out/deep",
+    "bait": f"{OUT}/new/newer",
+    "out/up": "../outside",
+    "detour": "out/up",
+    "away": "outside/",
+    "loop": "loop",
+    os.fsdecode(b"\xff"): "out",
+    "odd": os.fsdecode(b"\xff"),
+}
+for link, target in links.items():
+    os.symlink(target, link)
+
+
+def enters_approved_folder(path):
+    for step in itertools.accumulate(path.split("/"), lambda way, name: f"{way}/{name}"):
+        folder, name = os.path.split(step)
+        if Path(os.path.realpath(folder), name) == HERE / "detour":
+            return True  # It comes out again, so realpath doesn't show it.
+        if Path(os.path.realpath(step or "/")).is_relative_to(OUT):
+            return True
+    return False
+
+
+def places_for(path):
+    """Each place in a policy for a path, with what a message about it has to name."""
+    yield {"environment": {"TMPDIR": path}}, "TMPDIR"
+    yield {"environment": {"A": "out", "ANY": f"/bin::out:{path}:"}}, "ANY"
+    yield {"command": ["/bin/echo", f"--config={path}"]}, path
+    yield {"log": path}, path
+
+
+starts = [str(HERE), f"//proc/self/root/..{HERE}/.", f"{HERE}/new/..", f"{HERE}/away/.."]
+names = ["out", "outside", "in", "bait", "out/up", "detour", "away", "odd", "policy", "new", ".."]
+paths = ["/".join(parts) for parts in itertools.product(starts, names, ["", "..", "new/newer/x"])]
+missed = []
+for path in paths + [f"{HERE}/loop/x", f"{HERE}/{'x' * 300}/x"]:
+    for fields, name in places_for(path):
+        write_approving(OUT, **fields)
+        result = approved("check", "policy")
+        if not enters_approved_folder(path):
+            expect((fields, result.returncode), (fields, 0))
+        elif result.returncode == 0:
+            missed.append(fields)
+        else:
+            expect_invalid(result, name)
+assert not missed, f"{len(missed)} policies were accepted, such as {missed[-1]}"
+
+# For the tool, /proc/self/cwd is the policy's working folder, wherever the requester is.
+for fields, name in places_for("/proc/self/cwd/new"):
+    if "log" not in fields:
+        write_approving(OUT, **fields, working_folder=str(OUT))
+        expect_invalid(approved("check", "policy"), name)
