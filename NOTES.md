@@ -1,7 +1,8 @@
 # Notes
 
 ## Open questions
-None.
+- **Does `/srv/exports/../bin` lie inside /srv/exports "as written"?** We assume so, for a variable as for
+  the log and the command's files. Such a policy is invalid until it says `/srv/bin`.
 
 ## Rules that must always hold
 1. Nothing runs unless the reviewers approved every argument, and no clause is broken.
@@ -22,6 +23,7 @@ None.
 14. A value that I type is never replaced by a default, or joined by one.
 15. I'm never told that an option with a default is required.
 16. A policy with no defaults gives the answers that it gave before there were defaults.
+17. A policy whose environment has an absolute path into an approved folder runs nothing.
 
 ## Other rules
 - A refusal that no written clause causes names a standing one: `unknown-option`, `ambiguous-option`,
@@ -47,9 +49,10 @@ None.
   nothing is judged by its target, and a file with a second hard link is refused.
 - If a path is a folder, what's inside it isn't examined.
 - An approved folder's own path is refused unless there's a folder there, even with `allow_folders`.
-- A policy is invalid if an approved folder holds the policy, the log or a file named in `command`.
-  Any operand or option's value there counts as a file's name, starting from `working_folder`. So a
-  command with a relative one can't work in an approved folder. Paths within a script aren't seen.
+- Any operand or option's value in `command` counts as a file's name, starting from `working_folder`. So
+  a command with a relative one can't work in an approved folder. Paths within a script aren't seen.
+- A path in a policy leads into an approved folder even if its way there comes out again, by a link or
+  `..`. For the tool's paths, `/proc/self/cwd` is tried as `working_folder` and as the requester's folder.
 - A fixed word that could abbreviate several described options makes a policy invalid too.
 - The tool's input is empty, and core dumps are always off.
 - A requester may be ignoring SIGHUP, SIGINT, SIGQUIT, SIGPIPE, SIGCHLD, SIGTSTP, SIGTTIN, SIGTTOU or

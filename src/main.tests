@@ -126,6 +126,19 @@ test "a policy can't approve the folder of itself, its log or its tool" with sce
   })
 }
 
+test "nothing runs if a variable leads into an approved folder" with scenarios {
+  part = each("/srv/exports", "/srv/exports/outward", "/here/inward/new/bin")
+  with_machine(() => {
+    write_file("policy", example.replace("/usr/bin:", "/usr/bin:{part}:"))
+    expect run_command(run_march) == CommandResult {
+      exit_code: 125,
+      stderr: "approved: invalid policy: clause 2b approves a folder that the variable PATH leads into\n",
+    }
+
+    expect Exec.calls.is_empty() and logged().is_empty()
+  })
+}
+
 test "a fixed word that only looks like a path doesn't make a policy invalid" with scenarios {
   word = each("/bin/echo {"x".repeat(300)}", "/srv/secret/d")
   with_machine(() => {

@@ -1,5 +1,7 @@
 import file_details
+import io
 import system { FakeDisk }
+import unix { FakeProcess }
 
 const example: [u8] = embed "../examples/export.json"
 
@@ -191,14 +193,14 @@ test "any fixed word that leads to no approved folder is accepted" (
   place: Place,
   rest: Text,
   times: u8,
-) with Fs, Disk, FileInfo, FileControl = FakeDisk.new() {
+) with Fs, Disk, FileInfo, FileControl = FakeDisk.new(), Process = FakeProcess.new() {
   word = "{place.text}{rest.repeat(Int(times))}"
   if not is_exact_word(word) or word.contains("exports") { return }
   expect load_with([word]).command[1..] == [word]
 }
 
 test "a file in an approved folder is noticed, however the command names it"
-    with Fs, Disk, FileInfo, FileControl = FakeDisk.new() {
+    with Fs, Disk, FileInfo, FileControl = FakeDisk.new(), Process = FakeProcess.new() {
   io.make_folders("/opt")
   file_details.make_symlink("/srv", "/opt/link")
   (working_folder, way) = each(

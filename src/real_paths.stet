@@ -27,13 +27,12 @@ pub fn resolve(text: Str) -> RealPath {
   inspect(follow(text)) catch io.Error(e) { fail Unresolved { reason: "{e.unquoted()}" } }
 }
 
-// Like realpath(3), but the last name may be missing, as that of a file to be created is. Only with
-// `allows_new_folder` may a slash follow a missing name.
-pub fn follow(text: Str, allows_new_folder: Bool = false) -> Text {
+// Like realpath(3), but the last name may be missing, as that of a file to be created is.
+fn follow(text: Str) -> Text {
   var path: Text = text
   for _ in 0..=max_links {
     if existing_path(path) is some(real) { return real }
-    if path.ends_with("/") and not allows_new_folder {
+    if path.ends_with("/") {
       fail Unresolved { reason: "{path} names a folder that doesn't exist" }
     }
 
@@ -43,11 +42,56 @@ pub fn follow(text: Str, allows_new_folder: Bool = false) -> Text {
     if metadata(entry)?.kind is not some(:link) { return entry }
 
     // Writing to a link that leads to nothing creates its target, so that's the path to judge.
-    target = system.decode_file_name(file_details.link_target(system.any_path(entry)))
-    path = from_folder(folder, target)
+    path = from_folder(folder, link_target(entry))
   }
 
   fail Unresolved { reason: "{text} has too many links" }
+}
+
+// The real path of each name that's looked up on the way to an absolute path, including the links
+// and the names in their targets. A name that's missing is taken for a folder that's yet to be
+// made.
+pub fn way_to(path: Str) -> List<Text> {
+  var way = List<Text>(), folder = "/", names_left = names_in_reverse(path), links = 0
+  while names_left.pop() is some(name) {
+    if name is "" | "." { continue }
+    if name == ".." {
+      if folder != "/" { folder = split_last(folder).0 }
+      continue
+    }
+
+    entry = join(folder, name)
+    way.push(entry)
+    target = target_if_link(entry) else {
+      folder = entry
+      continue
+    }
+
+    links += 1
+    if links > max_links { break }
+    if target.starts_with("/") { folder = "/" }
+    names_left.append(names_in_reverse(target))
+  }
+
+  way
+}
+
+fn names_in_reverse(path: Str) -> List<Text> { path.split('/').map(name => "{name}").reversed() }
+
+// If we may not look the name up, or it's too long, the tool can't follow it either.
+fn target_if_link(path: Str) -> Text? {
+  {
+    if metadata(path)?.kind is not some(:link) { return none }
+
+    // A link in /proc can only be followed, and not read.
+    link_target(path) catch io.Error { reason: :denied, .. } { io.real_path(system.any_path(path)) }
+  } catch io.Error { reason: :missing | :denied | :invalid, .. } {
+    return none
+  }
+}
+
+fn link_target(link: Str) -> Text {
+  system.decode_file_name(file_details.link_target(system.any_path(link)))
 }
 
 // The path as it's meant in that folder, which makes no difference if it's absolute.

@@ -31,7 +31,15 @@ test "a missing name that's followed by a slash isn't taken for a file" {
   file_details.make_symlink("new/", "slashed")
   path = each("new/", "new//", "plain/", "slashed")
   expect resolve(path) fails Unresolved { .. }
-  expect follow(path, allows_new_folder: true) == "/here/new"
+  expect way_to("/here/{path}").last() == "/here/new"
+}
+
+test "the way to a path has each link and its target, and goes on past what's missing" {
+  make_tree()
+  expect way_to("/..//here/./shortcut/../new/newer/") == [
+    "/here", "/here/shortcut", "/srv", "/srv/out", "/srv/out/deep", "/srv/out/new",
+    "/srv/out/new/newer",
+  ]
 }
 
 test "a link to nothing resolves to the file that writing would create" {
