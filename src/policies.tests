@@ -55,6 +55,20 @@ test "a mistake in a policy is reported" {
   expect reason.contains(message)
 }
 
+test "a null doesn't turn a limit or a condition off" {
+  (right, wrong, field) = each(
+    (`"max_days": 92`, `"max_days": null`, "max_days"),
+    (`"equals": "json"`, `"equals": null`, "equals"),
+    (`{"option": "--format", "equals": "json"}`, "null", "when"),
+  )
+  expect problem_with(example.replace(right, wrong)) is some(reason) and reason.contains(field)
+}
+
+fn problem_with(source: [u8]) -> Text? {
+  _ = parse(source) catch e { return e.reason }
+  none
+}
+
 // Returns why the example is invalid with an allowance that has these fields, or none if it isn't.
 fn problem_with_allowance(fields: Str) -> Text? {
   clause = `{"id": "9", "rule": "allowance", ` + fields.replace("'", `"`) + "}"

@@ -1,5 +1,5 @@
 #!/usr/bin/env python3
-"""The owner's examples of limits, fixed words, folders and refusals, under one policy."""
+"""The owner's examples of limits, fixed words, folders, refusals and nulls, under one policy."""
 from harness import *
 
 options = [
@@ -40,3 +40,14 @@ case("check -o /usr/share/no-such-export/", 126, error="bad-path", allow_folders
 
 refusal = "refused by clause 2b: --output isn't an approved path"
 case("run -o /usr/share/../no-such-export.csv", 126, error=refusal)
+
+# A null makes a policy invalid, so that neither 364 days nor -e with JSON gets through.
+options += [{"name": "--from", "kind": "date"}, {"name": "--to", "kind": "date"}]
+year = [{"first": "2026-01-01", "last": "2026-12-31"}]
+dates = {"id": "1", "rule": "dates", "from": "--from", "to": "--to", "ranges": year}
+other_clauses.append(dates | {"max_days": None})
+case("run --from=2026-01-01 --to=2026-12-30", 125, error="max_days")
+
+other_clauses.pop()
+other_clauses[1]["when"] = {"option": "--format", "equals": None}
+case("check --format=json -e", 125, error="equals")
