@@ -64,6 +64,41 @@ test "a null doesn't turn a limit or a condition off" {
   expect problem_with(example.replace(right, wrong)) is some(reason) and reason.contains(field)
 }
 
+// Each way to make one value in the tree a null, with the path to that value.
+fn with_one_null(tree: json.Tree, path: Str) -> List<(json.Tree, Text)> {
+  var found: List<(json.Tree, Text)> = [(:null, path)]
+  match tree {
+    :list(items) => for at, item in items {
+      for (changed, field) in with_one_null(item, "{path}[{at}]") {
+        var others = copy items
+        others[at] = changed
+        found.push((:list(others), field))
+      }
+    }
+    :object(fields) => for at, name in fields.names {
+      for (changed, field) in with_one_null(fields.values[at], "{path}.{name}".trim_prefix(".")) {
+        var others = copy tree
+        _ = others.put(name, changed)
+        found.push((others, field))
+      }
+    }
+    else => {}
+  }
+
+  found
+}
+
+test "a null in place of any value makes a policy invalid, and the message says where" {
+  // Writing the policy out again adds the fields that have defaults.
+  policy = parse(example.replace(`"--limit", "aliases"`, `"--limit", "default": "1", "aliases"`))
+  whole = json.parse(json.encode(policy)).tree()
+  expect problem_with(whole.json()) is none
+
+  missed = with_one_null(whole, "")
+    .filter(((tree, field)) => not (problem_with(tree.json())?.contains(field) else false))
+  expect missed.map(((_, field)) => field) == []
+}
+
 fn problem_with(source: [u8]) -> Text? {
   _ = parse(source) catch e { return e.reason }
   none
