@@ -23,7 +23,8 @@
 14. A value that I type is never replaced by a default, or joined by one.
 15. I'm never told that an option with a default is required.
 16. A policy with no defaults gives the answers that it gave before there were defaults.
-17. A policy whose environment has an absolute path into an approved folder runs nothing.
+17. A policy that has a `null`, or whose environment has an absolute path into an approved folder, runs
+    nothing.
 
 ## Other rules
 - A refusal that no written clause causes names a standing one: `unknown-option`, `ambiguous-option`,

@@ -51,9 +51,6 @@ pub data Allowance {
   per: Sharing = :requester,
 }
 
-// A null could turn a limit off unnoticed.
-pub Allowance is Json { null_is_none = false }
-
 pub type Positive = Int where it > 0, "must be above 0"
 pub type Sharing = requester | everyone
 

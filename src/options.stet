@@ -1,6 +1,5 @@
 // The description of a tool's options, and how a command line is split up by it. The rules are
 // those of getopt_long.
-import json { Json }
 import ./command_lines {
   Reading, long_option, read_letters, read_long, read_operand, read_word, read_words, texts_in,
   unread,
@@ -17,9 +16,6 @@ pub data Option {
   repeats: Bool = false,
   default: Text? = none,  // what a request that leaves it out is taken to have typed
 }
-
-// A null default would leave the choice to the tool unnoticed.
-pub Option is Json { null_is_none = false }
 
 // One use of an option in a command line. `option` is its position in the description, and `text`
 // is its value as it was typed, which is empty for a flag.

@@ -100,7 +100,14 @@ fn possible_paths(word: Str) -> List<Text> {
 }
 
 fn parse(source: [u8]) -> Policy {
-  policy = json.decode_strict<Policy>(source) catch e { fail InvalidPolicy { reason: "{e}" } }
+  policy = {
+    // decode_strict rejects a duplicate too, and says which it is.
+    check_no_null(json.parse_with(source, json.Options { allow_duplicates: true }).root())
+    json.decode_strict<Policy>(source)
+  } catch json.Error(e) {
+    fail InvalidPolicy { reason: "{e}" }
+  }
+
   insist(policy.time_limit_seconds > 0s, "time_limit_seconds must be above 0")
   for name, _ in policy.environment {
     insist(name != "" and not name.has('=') and is_exact_word(name), "{name} can't name a variable")
@@ -119,6 +126,19 @@ fn parse(source: [u8]) -> Policy {
   }
 
   policy
+}
+
+// A null would be read as a field that's left out, which could turn a limit off unnoticed.
+fn check_no_null(node: json.Node) {
+  match node.value() {
+    :null => {
+      field = node.error("is null").path  // The error's own text would hide the names.
+      fail InvalidPolicy { reason: if field == "" { "is null" } else { "\"{field}\": is null" } }
+    }
+    :list(items) => for item in items { check_no_null(item) }
+    :object(members) => for member in members { check_no_null(member.value) }
+    else => {}
+  }
 }
 
 pub fn Policy.log_path(self) -> Path { system.any_path(@log) }
