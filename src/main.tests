@@ -1,5 +1,5 @@
 // These tests run the real main on a simulated machine.
-import exec { FakeExec, FakeStreams, Script, Scripts }
+import exec { FakeExec, FakeStreams, Script, ScriptStep, Scripts }
 import file_details
 import json
 import system { Disks, FakeDisk }
@@ -395,6 +395,23 @@ test "nothing is run or logged if a relay can't start" with scenarios {
     Exec.register(waker_command[0], Script { runnable: false }, [each("output", "error")])
     expect run_command(run_march).exit_code == 125
     expect without_helpers(Exec.calls).is_empty() and logged().is_empty()
+  })
+}
+
+test "nothing is run or logged until both relays say that a signal won't end them" with scenarios {
+  (stream, ready) = each<(Text, ScriptStep)>(("output", :stderr("\n")), ("error", :stdout("\n")))
+  is_ever_ready = each(true, false)
+  with_machine(() => {
+    var steps: List<ScriptStep> = [:sleep(5s)]
+    if is_ever_ready { steps += [ready, :read_to_end] }
+    Exec.register(waker_command[0], Script { steps }, [stream])
+    Exec.register(tool, Script {})
+    wrapper = start_command(run_march)
+    wait(4s)
+    expect without_helpers(Exec.calls).is_empty() and logged().is_empty()
+
+    expect wrapper.wait_for_exit(2s) == if is_ever_ready { 0 } else { 125 }
+    expect without_helpers(Exec.calls).size == if is_ever_ready { 1 } else { 0 }
   })
 }
 

@@ -60,6 +60,14 @@ def is_gone(pid):
     return not Path(f"/proc/{pid}").exists()
 
 
+def has_exited(pid):
+    """Whether its parent can see that. Its cmdline is empty a little sooner."""
+    try:
+        return Path(f"/proc/{pid}/stat").read_text().rpartition(")")[2].split()[0] in "ZX"
+    except OSError:
+        return True
+
+
 # A tool that prints the arguments that it was given.
 ECHO = r'for word; do printf "%s\0" "$word"; done'
 

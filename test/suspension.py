@@ -35,14 +35,6 @@ def running(script):
     wait_until(lambda: has_exited(waker))
 
 
-def has_exited(pid):
-    """Whether its parent can see that. Its cmdline is empty a little sooner."""
-    try:
-        return Path(f"/proc/{pid}/stat").read_text().rpartition(")")[2].split()[0] in "ZX"
-    except OSError:
-        return True
-
-
 # Nothing here resumes the wrapper.
 for number in [signal.SIGTSTP, signal.SIGTTIN, signal.SIGTTOU, signal.SIGSTOP]:
     with running("exec sleep 50") as (wrapper, tool, _):
