@@ -25,6 +25,7 @@
 16. A policy with no defaults gives the answers that it gave before there were defaults.
 17. A policy that has a `null`, or whose environment has an absolute path into an approved folder, runs
     nothing.
+18. Signaling the helpers along with the wrapper never shortens the tool's 2 seconds.
 
 ## Other rules
 - A refusal that no written clause causes names a standing one: `unknown-option`, `ambiguous-option`,
@@ -67,7 +68,11 @@
   a signal to stop, it waits only a second for each stream.
 - If a relay can't start, nothing is run or logged, and the exit code is 125.
 - At the time limit, or if the wrapper gets SIGINT, SIGTERM, SIGHUP or SIGQUIT, the tool gets SIGTERM,
-  and SIGKILL 2 seconds later.
+  and SIGKILL 2 seconds later. The helpers ignore those four signals, and none outlives the wrapper.
+- A tool that ends just as the wrapper gets such a signal is logged as interrupted, since it may have been
+  signaled too, and what it started still has the 2 seconds. If it was, it gets SIGTERM twice.
+- If a signal from elsewhere kills the tool, what it started gets SIGTERM, and SIGKILL 2 seconds later.
+  The tool is seen to end only after that, so it's logged as timed out if the limit comes first.
 - While a tool runs, or the log is being read or written, Ctrl-Z is ignored. A wrapper that's suspended
   in another way is resumed within a tenth of a second, by a second process, `approved wake`. If that
   can't start, nothing is run, logged, counted or listed, and the exit code is 125.

@@ -18,16 +18,20 @@ pub fn watch() -> Leftovers? {
   Leftovers { bystanders: running.union(exited) }
 }
 
-// Returns whether there were any, or none if they weren't all seen to end.
-pub fn Leftovers.kill(self) -> Bool? {
+// Returns whether there were any, or none if they weren't all seen to end. Each that's found during
+// the grace gets SIGTERM, and the rest of that time to exit.
+pub fn Leftovers.kill(self, grace: Duration = 0s) -> Bool? {
   claim never uses Exec.spawn
 
-  tasks.uncanceled(time_to_die, () => {
-    var has_killed = false
+  end_of_grace = Clock.monotonic() + grace
+  tasks.uncanceled(grace + time_to_die, () => {
+    var signaled = Set<Int>()
     loop {
       // One that has just exited may have left a child that isn't listed yet.
       (running, exited) = try orphans()
-      if @bystanders.has_all(running) and @bystanders.has_all(exited) { return has_killed }
+      if @bystanders.has_all(running) and @bystanders.has_all(exited) {
+        return not signaled.is_empty()
+      }
 
       // A bystander is never reaped, so no other process can get its id.
       for pid in exited.difference(@bystanders) {
@@ -35,8 +39,13 @@ pub fn Leftovers.kill(self) -> Bool? {
       }
 
       for pid in running.difference(@bystanders) {
-        _ = Exec.signal_adopted(pid, :kill)
-        has_killed = true
+        if Clock.monotonic() >= end_of_grace {
+          _ = Exec.signal_adopted(pid, :kill)
+        } else if not signaled.has(pid) {
+          _ = Exec.signal_adopted(pid, :term)
+        }
+
+        signaled.add(pid)
       }
 
       if tasks.sleep(interval) is not :woke { return none }

@@ -24,7 +24,7 @@ import ./relays { Relays }
 import ./request_meaning { arguments_in, is_read_as }
 import ./requests { Request }
 import ./rewriting
-import ./supervisor
+import ./supervisor { stop_signals }
 import ./waker
 
 // A tool is started only by supervisor.run, and at most once.
@@ -153,11 +153,15 @@ fn main() -> u8 {
     :check(policy, arguments) => check_request(policy.path(), arguments.texts())
     :log(file) => show_log(file.path())
     :usage(policy) => show_usage(policy.path())
+    // The tool still needs the helpers during its grace, so they ignore a request to stop.
     :wake => {
-      waker.keep_parent_awake()
+      sockets.ignore_signals(stop_signals, waker.keep_parent_awake)
       0
     }
-    :relay(stream) => if relays.copy_input(stream) { 0 } else { exit_failed }
+    :relay(stream) => {
+      is_whole = sockets.ignore_signals(stop_signals, () => relays.copy_input(stream))
+      if is_whole { 0 } else { exit_failed }
+    }
   } catch e {
     report(exit_failed, "{e}")
   }
@@ -427,7 +431,7 @@ spec fn is_record_of(refusal: Refusal, record: audit.Record) -> Bool {
 
 // A request to stop cancels the work, which still has time to stop the tool and log that.
 fn handling_signals<E>(work: fn() -> u8 fails E) -> u8 {
-  (exit_code, received) = sockets.until_signal([:int, :term, :hup, :quit], shutdown_time, work)
+  (exit_code, received) = sockets.until_signal(stop_signals, shutdown_time, work)
   if received is some(signal) { Signals.exit_with_signal(signal) }
   exit_code
 }

@@ -359,7 +359,7 @@ test "a tool that's stopped gets SIGTERM, and SIGKILL 2 seconds later" with scen
     expect logged() is [:launch(_)]
 
     wait(0.2s)
-    expect Exec.signals == [:term, :cont, :kill]
+    expect Exec.signals == [:term, :cont, :kill, :kill, :cont, :kill]  // The last 3 end the waker.
     expect logged() is [:launch(_), :ending(ended)] and ended.ending == ending
     expect wrapper.exit_code() == (signal.map(sent => Int(sent.exit_code())) else 124)
   })
@@ -398,8 +398,13 @@ test "nothing is run or logged if a relay can't start" with scenarios {
   })
 }
 
+// A relay's stream, and the step by which it says that it's ready.
+fn each_relay() -> (Text, ScriptStep) {
+  each<(Text, ScriptStep)>(("output", :stderr("\n")), ("error", :stdout("\n")))
+}
+
 test "nothing is run or logged until both relays say that a signal won't end them" with scenarios {
-  (stream, ready) = each<(Text, ScriptStep)>(("output", :stderr("\n")), ("error", :stdout("\n")))
+  (stream, ready) = each_relay()
   is_ever_ready = each(true, false)
   with_machine(() => {
     var steps: List<ScriptStep> = [:sleep(5s)]
@@ -417,9 +422,9 @@ test "nothing is run or logged until both relays say that a signal won't end the
 
 test "the ending is logged before a slow relay is waited for, and its failure is reported"
     with scenarios {
+  (stream, ready) = each_relay()
   with_machine(() => {
-    slow_failure = Script { steps: [:sleep(1h)], code: 125 }
-    Exec.register(waker_command[0], slow_failure, [each("output", "error")])
+    Exec.register(waker_command[0], Script { steps: [ready, :sleep(1h)], code: 125 }, [stream])
     Exec.register(tool, Script { code: 3 })
     wrapper = start_command(run_march)
     wait(1s)

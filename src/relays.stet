@@ -20,6 +20,8 @@ type Relay { process: exec.Child, pipe: net.ConnId }
 // How long a wrapper that's been told to stop still waits for each stream's reader.
 const last_wait = 1s
 
+const ready = "\n"
+
 // The relays are killed when `work` ends, so it should call `finish`.
 pub fn with_relays<R: Owned, E>(work: fn(Relays) -> R fails E) -> R {
   claim never uses Exec.spawn except [start, work]
@@ -42,6 +44,8 @@ fn are_streams_joined() -> Bool {
   }
 }
 
+// Returns once the relay has said that it's ready, on the stream that it doesn't pass on. Until
+// then a signal could end it, and so the tool.
 fn start(stream: Stream) -> Relay {
   // It starts nothing but this program's `relay`, which gets no part of a request.
   claim before exec.start(command, _) { command.equals(relay_command(stream)) }
@@ -50,15 +54,19 @@ fn start(stream: Stream) -> Relay {
   options = exec.Start {
     input: :pipe,
     input_permit: exec.any_input(),
-    output: if stream is :output { :inherit } else { :discard },
-    error: if stream is :error { :inherit } else { :discard },
+    output: if stream is :output { :inherit } else { :pipe },
+    error: if stream is :error { :inherit } else { :pipe },
     group: :new_session,
+    parent_death_signal: :kill,  // As for the waker, no other signal would end it.
     settings: [exec.unset("*")],
   }
 
   problem = error.other("the process that passes on the tool's {stream.name} couldn't start")
   :started(process) = exec.start(relay_command(stream), options) else fail problem
   pipe = Exec.stream(process, :input) else fail problem
+  answer = Exec.stream(process, if stream is :output { :error } else { :output }) else fail problem
+  var said = List<u8>()
+  if Net.read(answer, edit said, ready.size) is not :ok(_) or said != ready.bytes { fail problem }
   Relay { process, pipe }
 }
 
@@ -92,6 +100,8 @@ fn Relay.finish(self) -> Bool {
 // A relay's own work. Returns whether all of its input was written. After a failed write it keeps
 // reading, so that the tool runs on.
 pub fn copy_input(stream: Stream) -> Bool {
+  if not write(if stream is :output { :error } else { :output }, ready) { return false }
+
   var is_whole = true
   while io.read_stdin_chunk() is some(chunk) { is_whole = is_whole and write(stream, chunk) }
   is_whole

@@ -1,12 +1,15 @@
 // Runs an approved command, and sees it to its end.
 import exec
+import sockets
 import system
 import tasks
-import unix { ProcessControl }
+import unix { ProcessControl, SignalKind }
 import ./audit { Ending }
 import ./leftovers { Leftovers }
 import ./policies { Policy }
 import ./relays { Relays }
+
+pub const stop_signals: List<SignalKind> = [:int, :term, :hup, :quit]
 
 // The time between SIGTERM and SIGKILL.
 const grace = 2s
@@ -121,18 +124,30 @@ fn start_options(policy: Policy, streams: Relays) -> exec.Start {
     limits: [exec.ResourceLimit { resource: :core, soft: 0, hard: 0 }],
     // This is a new session, which has no /dev/tty. Stopping the tool stops all its descendants.
     group: :tree_until_exit,
+    // A signal that's sent to the whole run may kill a script before we can stop it, and what it
+    // started still needs its grace.
+    ends_group: :after(grace),
   }
 }
 
 fn wait(child: exec.Child, deadline: MonotonicTime, left: Leftovers) -> Ending? {
   time_left = deadline - Clock.monotonic()
-  _ = tasks.limit_waits(time_left, () => Exec.wait_without_reaping(child))
 
-  // After a pause, the wait may time out although the tool has already run to its end.
-  if not Exec.has_ended(child) {
-    ending: Ending = if tasks.is_canceled() { :interrupted } else { :timed_out }
+  // A signal that comes just before the tool's end may not have canceled us yet, but this sees it.
+  (_, received) = sockets.until_signal(stop_signals, forever, () => {
+    tasks.limit_waits(time_left, () => Exec.wait_without_reaping(child))
+  })
+
+  // After a pause, the wait may time out although the tool has already run to its end. But a tool
+  // that ends as we're told to stop may have had the same signal.
+  is_interrupted = received is not none or tasks.is_canceled()
+  if is_interrupted or not Exec.has_ended(child) {
+    ending: Ending = if is_interrupted { :interrupted } else { :timed_out }
+    end_of_grace = Clock.monotonic() + grace
     stopped = exec.stop(child, :term, grace)
-    _ = try left.kill()  // It may have exited by itself just before the signal.
+
+    // If it exited by itself just before our signal, that hasn't reached what it started.
+    _ = try left.kill(end_of_grace - Clock.monotonic())
     return if stopped is :exited(_) | :killed(_) { ending } else { none }
   }
 

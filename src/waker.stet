@@ -17,7 +17,7 @@ pub fn with_waker<R: Owned, E>(work: fn() -> R fails E) -> R {
   sockets.receive_signals([:tstp], _ => {
     waker = start()
     outcome = work()
-    _ = take waker
+    _ = exec.stop(waker, :kill, 0s)  // Dropping it wouldn't wait until it's gone.
     outcome
   })
 }
@@ -27,7 +27,13 @@ fn start() -> exec.Child {
   claim before exec.start(command, _) { command.equals(wake_command()) }
   claim never uses Exec.spawn except [exec.start]
 
-  options = exec.Start { group: :new_session, settings: [exec.unset("*")] }
+  options = exec.Start {
+    group: :new_session,
+    // Without this, a signal that ends the wrapper is passed on, and it waits while that's ignored.
+    parent_death_signal: :kill,
+    settings: [exec.unset("*")],
+  }
+
   :started(waker) = exec.start(wake_command(), options)
     else fail error.other("the process that guards against suspension couldn't start")
   waker

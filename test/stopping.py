@@ -58,7 +58,7 @@ def stop(number, reach, is_suspended=False):
     finally:
         wrapper.kill()
     expect((wrapper.returncode, records()[-1]["ending"]), (-number, "interrupted"))
-    wait_until(lambda: all(map(has_exited, helpers + tool)))
+    assert all(map(has_exited, helpers + tool))
     return output, errors
 
 
