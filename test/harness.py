@@ -56,6 +56,11 @@ def take_pid():
     return pid
 
 
+def children_of(pid):
+    lists = Path(f"/proc/{pid}/task").glob("*/children")
+    return [int(child) for children in lists for child in children.read_text().split()]
+
+
 def is_gone(pid):
     return not Path(f"/proc/{pid}").exists()
 

@@ -16,11 +16,6 @@ def start_stoppable(*words):
     return subprocess.Popen([PROGRAM, *words], stdout=PIPE, stderr=PIPE, preexec_fn=restore)
 
 
-def children_of(pid):
-    lists = Path(f"/proc/{pid}/task").glob("*/children")
-    return [int(child) for children in lists for child in children.read_text().split()]
-
-
 def descendants_of(pid):
     return [each for child in children_of(pid) for each in [child, *descendants_of(child)]]
 
