@@ -26,6 +26,7 @@
 17. A policy that has a `null`, or whose environment has an absolute path into an approved folder, runs
     nothing.
 18. Signaling the helpers along with the wrapper never shortens the tool's 2 seconds.
+19. A tool that the system refused to start never uses my allowance.
 
 ## Other rules
 - A refusal that no written clause causes names a standing one: `unknown-option`, `ambiguous-option`,
@@ -91,6 +92,8 @@
 - A launch draws on each allowance in force for it, and its record lists them in `draws`. It counts
   while less than `within_hours` has passed since its time, or that time is in the future, unless its
   ending says that the tool failed to start. Its ending is the one that `log` shows with it.
+- A run that's told to stop after its launch is logged, but before it tries to start the tool, is logged
+  as interrupted, and counts.
 - Draws belong to a clause's id in a log, and are judged by the limits, window and `per` of the policy
   at hand. The requester is SUDO_UID, or else the user's id.
 - A period runs from the earliest to the latest date of `from` and `to`, and a day counts once. Someone

@@ -3,7 +3,7 @@ import exec
 import sockets
 import system
 import tasks
-import unix { ProcessControl, SignalKind }
+import unix { FileInfo, ProcessControl, SignalKind }
 import ./audit { Ending }
 import ./leftovers { Leftovers }
 import ./policies { Policy }
@@ -13,6 +13,10 @@ pub const stop_signals: List<SignalKind> = [:int, :term, :hup, :quit]
 
 // The time between SIGTERM and SIGKILL.
 const grace = 2s
+
+// Errors by which the system refuses a process or a program, among those that exec.start reports as
+// :busy or :other. Any other may mean that we only lost touch with a tool that had started.
+const refusing_errors: List<Text> = ["EAGAIN", "EIO", "ELIBBAD", "ENOMEM", "ESTALE", "ETXTBSY"]
 
 // Returns none if the tool wasn't seen to end, as when it's stuck in the kernel and can't be
 // killed.
@@ -70,7 +74,8 @@ pub fn run(policy: Policy, command: [Text], streams: Relays, left: Leftovers) ->
     some(:exited_late(code)) => exec.wait_for_end returned :exited(code)
     some(:killed(signal) | :killed_late(signal)) => exec.wait_for_end returned :killed(signal)
     some(:timed_out) => was_stopped()
-    some(:interrupted) => was_stopped() or exec.start returned :failed(:canceled)
+    some(:interrupted) =>
+      was_stopped() or exec.start never called or exec.start returned :failed(:canceled)
     some(:start_failed(_)) => exec.start returned :not_runnable | :failed(_)
     none => true
   }
@@ -88,16 +93,28 @@ pub fn run(policy: Policy, command: [Text], streams: Relays, left: Leftovers) ->
   claim before exec.stop(_, signal, time) { signal is :term and time == 2s }
   claim never uses Exec.signal except [exec.stop]
 
+  if tasks.is_canceled() { return :interrupted }
+
   _ = ProcessControl.umask(policy.umask_bits())
+  FileInfo.forget_causes()
   deadline = Clock.monotonic() + policy.time_limit_seconds
-  match exec.start(exec.any_program(command[0], command[1..]), start_options(policy, streams)) {
+
+  // A start that's canceled wouldn't tell us whether the tool ran.
+  match as_cleanup(() => {
+    exec.start(exec.any_program(command[0], command[1..]), start_options(policy, streams))
+  }) {
     :started(child) => wait(child, deadline, left)
     :not_runnable => :start_failed("it isn't a program")
     :failed(:canceled) => :interrupted
-    // It may have run for a moment, so we can't log that it didn't.
-    :failed(:busy | :other) => none
-    :failed(reason) => :start_failed("{reason}")
+    :failed(reason) => :start_failed(try why_refused(reason))
   }
+}
+
+// Returns none if the tool may have run for a moment, so that we can't log that it didn't.
+fn why_refused(failure: system.FsError) -> Text? {
+  if failure is not :busy | :other { return "{failure}" }
+  cause = try FileInfo.take_cause(failure)
+  if refusing_errors.has(try cause.name()) { "{cause}" } else { none }
 }
 
 spec fn was_stopped() -> Bool {
