@@ -1,6 +1,16 @@
 #!/usr/bin/env python3
 """A request near the kernel's limit on arguments, many runs at once, and a long log."""
+import resource
 from harness import *
+
+
+def quick_check(words):
+    """Fails if it takes over 3 seconds of CPU time. A tenth of a second is usual."""
+    limit = lambda: resource.setrlimit(resource.RLIMIT_CPU, (3, 3))
+    result = approved("check", "policy", *words, preexec_fn=limit)
+    assert result.returncode >= 0, f"too slow: {words[-2:]} under {Path('policy').read_text()}"
+    return result
+
 
 day = {"name": "DAY", "kind": "date", "repeats": True}
 ranges = [{"first": "2026-01-01", "last": "2026-12-31"}]
@@ -10,6 +20,15 @@ days = [f"2026-03-{10 + n % 20}" for n in range(90_000)]
 expect(executed(*days), ["--", *days])
 shown = approved("log", LOG)
 expect((shown.returncode, shown.stdout.split()[-len(days):]), (0, days))
+
+# The owner's example of a clause whose condition a long request doesn't meet.
+everything = {"name": "--all", "kind": "flag"}
+account = {"name": "ACCOUNT", "kind": "number", "repeats": True}
+numbers = {"id": "2", "rule": "numbers", "option": "ACCOUNT", "min": 1, "max": 1_000_000}
+more_numbers = numbers | {"id": "1", "when": {"option": "--all"}, "max": 10_000_000}
+write_policy("", command=["/bin/echo"], options=[everything, account], clauses=[more_numbers, numbers])
+accounts = [str(n) for n in range(1, 100_001)]
+expect(quick_check(accounts).stdout.split(), ["/bin/echo", "--", *accounts])
 
 LOG.unlink()
 write_policy("exit 0")
