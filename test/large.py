@@ -1,5 +1,6 @@
 #!/usr/bin/env python3
 """A request near the kernel's limit on arguments, many runs at once, and a long log."""
+import itertools
 import resource
 from harness import *
 
@@ -29,6 +30,33 @@ more_numbers = numbers | {"id": "1", "when": {"option": "--all"}, "max": 10_000_
 write_policy("", command=["/bin/echo"], options=[everything, account], clauses=[more_numbers, numbers])
 accounts = [str(n) for n in range(1, 100_001)]
 expect(quick_check(accounts).stdout.split(), ["/bin/echo", "--", *accounts])
+
+# No rule makes a long request slow, whether its condition is met by the last argument or by none.
+period = {"from": "-x", "to": "-x"}
+rules = [
+    ("flag", "", {"rule": "allowed", "options": ["-x"]}),
+    ("text", "a", {"rule": "one_of", "option": "-x", "values": ["a"]}),
+    ("number", "7", {"rule": "numbers", "option": "-x", "min": 1, "max": 9}),
+    ("date", "20260301", {"rule": "dates", "ranges": ranges} | period),
+    ("path", "/usr/x", {"rule": "folders", "option": "-x", "folders": ["/usr"], "shared": True}),
+]
+for (kind, value, rule), is_met in itertools.product(rules, [False, True]):
+    options = [{"name": "-x", "kind": kind, "repeats": True}, {"name": "-m", "kind": "text"}]
+    conditional = [
+        rule,
+        {"rule": "required", "options": ["-x", "-m"]},
+        {"rule": "allowance", "within_hours": 1, "max_runs": 1}
+        | ({"max_days": 1} | period if kind == "date" else {}),
+    ]
+    clauses = [each | {"when": {"option": "-m", "equals": "on"}} for each in conditional]
+    clauses.append({"rule": "one_of", "option": "-m", "values": ["on", "off"]})
+    clauses.append({"when": {"option": "-m", "equals": "off"}, "rule": "forbidden", "options": []})
+    clauses.append(rule | {"when": {"option": "-m"}})
+    write_policy("", options=options, clauses=[c | {"id": str(n)} for n, c in enumerate(clauses)])
+    words = [f"-x{value}"] * 90_000 + ["-mon" if is_met else "-moff"]
+    expect(quick_check(words).returncode, 0)
+    if kind == "flag":
+        expect(quick_check(["-" + "x" * 100_000] * 5 + words[-1:]).returncode, 0)
 
 LOG.unlink()
 write_policy("exit 0")
