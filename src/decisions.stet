@@ -21,15 +21,17 @@ pub fn find_refusal(policy: [Clause], request: Request) -> Refusal? {
     every argument in request.arguments { is_listed(argument.value, policy) }
   }
 
-  for clause in policy {
-    if clause.applies_to(request) and clause.rule.value.objection(request) is some(reason) {
+  // Testing a condition searches the whole request, so it's done just once for each clause.
+  in_force = policy.filter(clause => clause.applies_to(request))
+  for clause in in_force {
+    if clause.rule.value.objection(request) is some(reason) {
       path_option: Text? = if clause.rule.value is :folders(rule) { rule.option } else { none }
       return Refusal { clause: clause.id, reason, path_option }
     }
   }
 
   unapproved = try request.arguments.first_where(argument => {
-    not policy.any(clause => clause.rule.value.covers(argument) and clause.applies_to(request))
+    not in_force.any(clause => clause.rule.value.covers(argument))
   })
 
   StandingClause.not_approved.refusal("no clause approves {unapproved.name} in this request")

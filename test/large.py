@@ -38,7 +38,7 @@ rules = [
     ("text", "a", {"rule": "one_of", "option": "-x", "values": ["a"]}),
     ("number", "7", {"rule": "numbers", "option": "-x", "min": 1, "max": 9}),
     ("date", "20260301", {"rule": "dates", "ranges": ranges} | period),
-    ("path", "/usr/x", {"rule": "folders", "option": "-x", "folders": ["/usr"], "shared": True}),
+    ("path", "/dev/x", {"rule": "folders", "option": "-x", "folders": ["/dev"], "shared": True}),
 ]
 for (kind, value, rule), is_met in itertools.product(rules, [False, True]):
     options = [{"name": "-x", "kind": kind, "repeats": True}, {"name": "-m", "kind": "text"}]
@@ -52,7 +52,8 @@ for (kind, value, rule), is_met in itertools.product(rules, [False, True]):
     clauses.append({"rule": "one_of", "option": "-m", "values": ["on", "off"]})
     clauses.append({"when": {"option": "-m", "equals": "off"}, "rule": "forbidden", "options": []})
     clauses.append(rule | {"when": {"option": "-m"}})
-    write_policy("", options=options, clauses=[c | {"id": str(n)} for n, c in enumerate(clauses)])
+    clauses = [each | {"id": str(n)} for n, each in enumerate(clauses)]
+    write_policy("", options=options, clauses=clauses)
     words = [f"-x{value}"] * 90_000 + ["-mon" if is_met else "-moff"]
     expect(quick_check(words).returncode, 0)
     if kind == "flag":
