@@ -18,7 +18,8 @@ pub type PathKind =
 
 pub data Unresolved { reason: Text }
 
-const max_links = 40  // Linux follows no more than this.
+const max_links = 40         // Linux follows no more than this.
+const max_path_bytes = 4096  // Nor does it look up a longer path.
 const writable_by_others = 0o022
 const sticky = 0o1000
 
@@ -62,6 +63,7 @@ pub fn way_to(path: Str) -> List<Text> {
 
     entry = join(folder, name)
     way.push(entry)
+    if entry.size > max_path_bytes { break }
     target = target_if_link(entry) else {
       folder = entry
       continue

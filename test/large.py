@@ -59,6 +59,10 @@ for (kind, value, rule), is_met in itertools.product(rules, [False, True]):
     if kind == "flag":
         expect(quick_check(["-" + "x" * 100_000] * 5 + words[-1:]).returncode, 0)
 
+# Nor does a long value in the policy that's full of slashes.
+write_policy("/a" * 60_000, environment={"DATA": "/a" * 60_000})
+expect(quick_check([]).returncode, 0)
+
 LOG.unlink()
 write_policy("exit 0")
 for wrapper in [start("run", "policy") for _ in range(50)]:
