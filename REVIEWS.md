@@ -1,4 +1,6 @@
 # Reviews
+Each says what was found at the time. Bugs 1 and 5 have since been fixed, and a policy is now invalid if
+it has a `null`, or if its environment or the wrapper's file is in an approved folder.
 
 ## 2027-01-08, at e7591fe
 I found four bugs. None lets an unapproved argument run, or takes anyone over an allowance.
