@@ -766,6 +766,7 @@ test "of runs at the same time, just as many are launched as fit" with scenarios
 }
 
 test "whatever fails, no more is launched than the allowance has" with scenarios {
+  set_time_limit(120s)
   with_machine(() => {
     Exec.register(tool, Script { steps: [:sleep(1s)] })
     _ = simulate(run_quarters)
