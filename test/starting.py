@@ -30,7 +30,10 @@ def start_traced(*options):
 def outcome(run):
     """What a run printed, its exit code, how many records it left, and whether it counts."""
     output, _ = run.communicate(timeout=60)
-    return output, run.returncode, len(records()), approved("usage", "policy").stdout != ""
+
+    # As a shell shows it. A traced wrapper that raises a signal may exit with that code instead.
+    exit_code = 128 - run.returncode if run.returncode < 0 else run.returncode
+    return output, exit_code, len(records()), approved("usage", "policy").stdout != ""
 
 
 def failing_exec(how):
@@ -64,7 +67,7 @@ def wait_for_start(run):
 run = failing_exec("error=ETXTBSY:delay_enter=2s")
 wrapper, _ = wait_for_start(run)
 os.kill(wrapper, signal.SIGTERM)
-expect(outcome(run), (b"", -signal.SIGTERM, 2, False))
+expect(outcome(run), (b"", 143, 2, False))
 
 # If the process that starts the tool is killed meanwhile, nobody knows whether the tool ran.
 run = failing_exec("delay_enter=2s")
