@@ -99,11 +99,21 @@ pub fn run(policy: Policy, command: [Text], streams: Relays, left: Leftovers) ->
   FileInfo.forget_causes()
   deadline = Clock.monotonic() + policy.time_limit_seconds
 
-  // A start that's canceled wouldn't tell us whether the tool ran.
-  match as_cleanup(() => {
-    exec.start(exec.any_program(command[0], command[1..]), start_options(policy, streams))
-  }) {
-    :started(child) => wait(child, deadline, left)
+  // A signal that comes just before the tool's end may not have canceled us yet, but this sees it.
+  (outcome, received) = sockets.until_signal(stop_signals, forever, () => {
+    program = exec.any_program(command[0], command[1..])
+
+    // A start that's canceled wouldn't tell us whether the tool ran.
+    started = as_cleanup(() => exec.start(program, start_options(policy, streams)))
+    if started is :started(child) {
+      _ = tasks.limit_waits(deadline - Clock.monotonic(), () => Exec.wait_without_reaping(child))
+    }
+
+    started
+  })
+
+  match outcome {
+    :started(child) => finish(child, deadline, left, received is not none or tasks.is_canceled())
     :not_runnable => :start_failed("it isn't a program")
     :failed(:canceled) => :interrupted
     :failed(reason) => :start_failed(try why_refused(reason))
@@ -147,17 +157,14 @@ fn start_options(policy: Policy, streams: Relays) -> exec.Start {
   }
 }
 
-fn wait(child: exec.Child, deadline: MonotonicTime, left: Leftovers) -> Ending? {
-  time_left = deadline - Clock.monotonic()
-
-  // A signal that comes just before the tool's end may not have canceled us yet, but this sees it.
-  (_, received) = sockets.until_signal(stop_signals, forever, () => {
-    tasks.limit_waits(time_left, () => Exec.wait_without_reaping(child))
-  })
-
+fn finish(
+  child: exec.Child,
+  deadline: MonotonicTime,
+  left: Leftovers,
+  is_interrupted: Bool,
+) -> Ending? {
   // After a pause, the wait may time out although the tool has already run to its end. But a tool
   // that ends as we're told to stop may have had the same signal.
-  is_interrupted = received is not none or tasks.is_canceled()
   if is_interrupted or not Exec.has_ended(child) {
     ending: Ending = if is_interrupted { :interrupted } else { :timed_out }
     end_of_grace = Clock.monotonic() + grace
