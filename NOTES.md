@@ -1,32 +1,26 @@
 # Notes
 
-## Open questions
-- **Does `/srv/exports/../bin` lie inside /srv/exports "as written"?** We assume so, for a variable as for
-  the log and the command's files. Such a policy is invalid until it says `/srv/bin`.
-
 ## Rules that must always hold
-1. Nothing runs unless the reviewers approved every argument, and no clause is broken.
+1. Nothing runs unless the reviewers approved every argument, and no clause is broken. An allowance
+   never permits what the policy would refuse without it.
 2. However I spell a request, I get the same decision and the same command.
 3. An unknown option or an ambiguous abbreviation is refused, and never guessed at.
-4. A path that leads outside the approved folders is refused.
+4. A path that leads outside the approved folders is refused, and a refused `run` never tells me where a
+   path leads.
 5. What runs is exactly what was written to the log beforehand. If it can't be logged, it doesn't run.
 6. The log shows every launch with its own ending, or else marks it unfinished.
 7. The tool gets the policy's environment and not mine, and is stopped at the time limit.
 8. My streams, my ignored signals and my limits on file size, CPU time, data, address space, open files
    and stack can't feed the tool, or cut it short unnoticed.
-9. No fixed word spells a described option.
-10. A refused `run` never tells me where a path leads.
+9. Signaling the helpers along with the wrapper never shortens the tool's 2 seconds to clean up.
+10. A policy runs nothing if it has a `null`, if a fixed word spells a described option, or if its
+    environment has an absolute path into an approved folder.
 11. No launch takes anyone over an allowance, however requests are spelled, split up, run at the same
     time or killed.
-12. An allowance never permits what the policy would refuse without it.
-13. I'm never refused for launches that don't count against me.
-14. A value that I type is never replaced by a default, or joined by one.
-15. I'm never told that an option with a default is required.
-16. A policy with no defaults gives the answers that it gave before there were defaults.
-17. A policy that has a `null`, or whose environment has an absolute path into an approved folder, runs
-    nothing.
-18. Signaling the helpers along with the wrapper never shortens the tool's 2 seconds.
-19. A tool that the system refused to start never uses my allowance.
+12. I'm never refused for launches that don't count against me, such as one whose tool the system refused
+    to start.
+13. A value that I type is never replaced by a default, or joined by one.
+14. I'm never told that an option with a default is required.
 
 ## Other rules
 - A refusal that no written clause causes names a standing one: `unknown-option`, `ambiguous-option`,
@@ -55,7 +49,8 @@
 - Any operand or option's value in `command` counts as a file's name, starting from `working_folder`. So
   a command with a relative one can't work in an approved folder. Paths within a script aren't seen.
 - A path in a policy leads into an approved folder even if its way there comes out again, by a link or
-  `..`. For the tool's paths, `/proc/self/cwd` is tried as `working_folder` and as the requester's folder.
+  `..`. So `/srv/exports/../bin` counts as inside /srv/exports. For the tool's paths, `/proc/self/cwd` is
+  tried as `working_folder` and as the requester's folder.
 - A fixed word that could abbreviate several described options makes a policy invalid too.
 - The tool's input is empty, and core dumps are always off.
 - A requester may be ignoring SIGHUP, SIGINT, SIGQUIT, SIGPIPE, SIGCHLD, SIGTSTP, SIGTTIN, SIGTTOU or
