@@ -9,6 +9,7 @@ import tasks
 import unix { Process }
 import ./allowances
 import ./audit { Ended, Ending, Launch, Refused, Submission }
+import ./candidates { Candidate, screen, submit }
 import ./command_lines { is_well_described, leaves_options_open, spells_no_option, texts_in }
 import ./decisions
 import ./display
@@ -17,8 +18,8 @@ import ./inheritance { Limit }
 import ./ledger { Ledger }
 import ./leftovers
 import ./meaning
+import ./messages { exit_failed, report_ending, report_failure, report_refusal }
 import ./policies { Policy }
-import ./real_paths
 import ./refusals { Refusal }
 import ./relays { Relays }
 import ./request_meaning { arguments_in, is_read_as }
@@ -74,8 +75,8 @@ spec fn was_set(resource: unix.Resource) -> Bool {
 
 // What runs is what the policy approved.
 claim before supervisor.run(policy, command, _, _) {
-  any approved_command(judged_by, _) returned approved {
-    identical(judged_by, policy) and approved.command == command
+  any screen(judged_by, _) returned candidate {
+    identical(judged_by, policy) and candidate.command == command
   }
 }
 
@@ -134,12 +135,6 @@ type Action =
 
 Action is cli.Cli
 
-// These follow timeout(1) and env(1), to keep clear of the tool's own exit codes.
-const exit_timed_out: u8 = 124
-const exit_failed: u8 = 125
-const exit_refused: u8 = 126
-const exit_start_failed: u8 = 127
-
 const shutdown_time = 30s
 
 fn main() -> u8 {
@@ -163,106 +158,29 @@ fn main() -> u8 {
       if is_whole { 0 } else { exit_failed }
     }
   } catch e {
-    report(exit_failed, "{e}")
+    report_failure("{e}")
   }
-}
-
-// A request that's permitted if its allowances are, and the program and arguments that it comes to.
-data Approval { request: Request, command: List<Text> }
-
-// Judges the words by everything but the allowances, and may fail with a Refusal.
-fn approved_command(policy: Policy, words: [Text]) -> Approval {
-  proved require is_well_described(policy.options)
-  proved require leaves_options_open(policy.options, policy.command)
-  proved require spells_no_option(policy.options, policy.command)
-
-  // The tool reads the words after the policy's command as just the request that was permitted.
-  claim if succeeds {
-    any decisions.find_refusal(_, judged) returned _ {
-      meaning.is_permitted(policy.clauses, judged)
-        and result.request == judged
-        and result.command == policy.command + rewriting.words_for(judged.arguments)
-        and is_read_as(policy.options, result.command[policy.command.size..], judged.arguments)
-    }
-  }
-
-  // The request that's judged is the one that the words make, and only a mistake in them stops
-  // that.
-  claim requests.look_up.calls.size <= 1
-  claim before decisions.find_refusal(clauses, judged) {
-    identical(clauses, policy.clauses) and any requests.look_up returned places {
-      arguments_in(policy.options, words, places) == judged.arguments
-    }
-  }
-
-  claim if fails {
-    texts_in(policy.options, words) is none
-      or (any requests.look_up returned places {
-        arguments_in(policy.options, words, places) is none
-      })
-      or any decisions.find_refusal(_, judged) returned _ {
-        not meaning.is_permitted(policy.clauses, judged)
-      }
-  }
-
-  // Its paths are those that were resolved.
-  claim before requests.request_for(_, _, places) {
-    every text, place in places {
-      if place is :found(path) { real_paths.resolve(text) returned path }
-    }
-  }
-
-  request = requests.parse(policy.options, words, real_paths.resolve)
-  if decisions.find_refusal(policy.clauses, request) is some(refusal) { fail refusal }
-  Approval { command: policy.command + request.words(), request }
 }
 
 fn check_request(policy_path: Path, words: [Text]) -> u8 {
   (policy, submission) = submit(policy_path, words)
-  approval = approved_command(policy, words) catch refusal {
+  candidate = screen(policy, submission) catch refusal {
     return report_refusal(refusal.clause, refusal.reason)
   }
 
-  if allowances.any_in_force(policy.clauses, approval.request) {
+  if candidate.has_allowance_in_force() {
     drawn = waker.with_waker(() => ledger.load(policy.log_path())) catch io.Error(e) {
-      _ = report(0, "the log can't be read, so no earlier launch is counted: {e}")
+      messages.warn("the log can't be read, so no earlier launch is counted: {e}")
       Ledger()
     }
 
-    if allowance_refusal(policy, submission, approval, drawn, Clock.now()) is some(refusal) {
+    if candidate.allowance_refusal(drawn, Clock.now()) is some(refusal) {
       return report_refusal(refusal.clause, refusal.reason)
     }
   }
 
-  Console.print(display.command_line(approval.command))
+  Console.print(display.command_line(candidate.command))
   0
-}
-
-// Reads the policy, and notes who is asking it for what.
-fn submit(policy_path: Path, words: [Text]) -> (Policy, Submission) {
-  source = io.read(policy_path)
-  real_path = io.real_path(policy_path)
-  policy = policies.load(source, real_path)
-  submission = Submission {
-    user: Process.identity().real_user,
-    sudo_user: Env.get("SUDO_UID")?.to_int(),
-    words,
-    policy: real_path,
-    policy_sha256: codec.hex(sha256.sha256(source)),
-  }
-
-  (policy, submission)
-}
-
-fn allowance_refusal(
-  policy: Policy,
-  submission: Submission,
-  approval: Approval,
-  drawn: Ledger,
-  now: Moment,
-) -> Refusal? {
-  requester = submission.requester()
-  allowances.find_refusal(policy.clauses, approval.request, requester, drawn.drawings, now)
 }
 
 fn run_request(policy_path: Path, words: [Text]) -> u8 {
@@ -273,13 +191,13 @@ fn run_request(policy_path: Path, words: [Text]) -> u8 {
       and any io.real_path(path) returned real { path == policy_path and real == real_path }
   }
 
-  claim before approved_command(policy, judged) {
-    judged == words and any policies.load returned loaded { identical(loaded, policy) }
+  claim before screen(policy, judged) {
+    judged.words == words and any policies.load returned loaded { identical(loaded, policy) }
   }
 
-  claim before run_approved(policy, submission, approval) {
-    is_this_submission(submission, words) and any approved_command(judged_by, _) returned approved {
-      identical(judged_by, policy) and identical(approved, approval)
+  claim before run_candidate(candidate) {
+    is_this_submission(candidate.submission, words) and any screen(judged_by, _) returned screened {
+      identical(judged_by, candidate.policy) and identical(screened, candidate)
     }
   }
 
@@ -298,14 +216,14 @@ fn run_request(policy_path: Path, words: [Text]) -> u8 {
 
   // A refusal is logged with its clause and reason, or else the wrapper fails. No other is logged.
   claim if succeeds {
-    after approved_command failed refusal {
+    after screen failed refusal {
       result == 126 and any audit.append(_, record) returned _ { is_record_of(refusal, record) }
     }
   }
 
   claim before audit.append(_, record) {
     record is not :refusal(_)
-      or (any approved_command failed refusal { is_record_of(refusal, record) })
+      or (any screen failed refusal { is_record_of(refusal, record) })
       or any allowances.find_refusal returned some(refusal) { is_record_of(refusal, record) }
   }
 
@@ -322,7 +240,7 @@ fn run_request(policy_path: Path, words: [Text]) -> u8 {
   }
 
   (policy, submission) = submit(policy_path, words)
-  approval = approved_command(policy, words) catch refusal {
+  candidate = screen(policy, submission) catch refusal {
     _ = Limit.file_size.try_set()  // If the limit stays, the record may still fit.
     waker.with_waker(() => {
       log_refusal(audit.take_turn(policy.log_path()), submission, refusal, Clock.now())
@@ -331,22 +249,22 @@ fn run_request(policy_path: Path, words: [Text]) -> u8 {
     return report_refusal(refusal.clause, refusal.reason_for_requester())
   }
 
-  run_approved(policy, submission, approval)
+  run_candidate(candidate)
 }
 
-fn run_approved(policy: Policy, submission: Submission, approval: Approval) -> u8 {
+fn run_candidate(candidate: Candidate) -> u8 {
   // The allowances are judged for this policy, request and requester.
   claim before allowances.find_refusal(clauses, request, requester, _, _) {
-    identical(clauses, policy.clauses)
-      and request == approval.request
-      and requester == (submission.sudo_user else submission.user)
+    identical(clauses, candidate.policy.clauses)
+      and request == candidate.request
+      and requester == (candidate.submission.sudo_user else candidate.submission.user)
   }
 
   // A launch is logged with its draws, and with a time at which the allowances had room for it.
   // No other turn at the log has been taken since that was judged.
   claim before audit.append(_, record) {
     if record is :launch(launched) {
-      launched.draws == allowances.draws_for(policy.clauses, approval.request)
+      launched.draws == allowances.draws_for(candidate.policy.clauses, candidate.request)
         and (last allowances.find_refusal(_, _, _, _, now) returned none and now == launched.time)
         and after audit.take_turn returned _ { allowances.find_refusal returned none }
     }
@@ -367,12 +285,12 @@ fn run_approved(policy: Policy, submission: Submission, approval: Approval) -> u
   // Like any refusal, one by an allowance doesn't depend on whether the tool could be started. So
   // they're judged before that's arranged, as well as in the turn that logs the launch.
   var drawn = Ledger()
-  if allowances.any_in_force(policy.clauses, approval.request) {
+  if candidate.has_allowance_in_force() {
     // The requester's limits could stop the reading of a long log, or the record of a refusal.
     for limit in Limit.all { _ = limit.try_set() }
     waker.with_waker(() => {
-      drawn = ledger.read_ahead(policy.log_path())
-      (turn, _) = admit(policy, submission, approval, edit drawn)
+      drawn = ledger.read_ahead(candidate.policy.log_path())
+      (turn, _) = admit(candidate, edit drawn)
       drawn.pass(turn)
     }) catch Refusal(refusal) {
       return report_refusal(refusal.clause, refusal.reason)
@@ -381,24 +299,19 @@ fn run_approved(policy: Policy, submission: Submission, approval: Approval) -> u
 
   inheritance.reset()
   waker.with_waker(() => relays.with_relays(streams => {
-    handling_signals(() => launch(policy, submission, approval, edit drawn, streams))
+    handling_signals(() => launch(candidate, edit drawn, streams))
   }))
 }
 
 // Returns a turn at the log, and a time in it at which the request is within its allowances.
 // Otherwise it logs the refusal in that turn, and fails with it.
-fn admit(
-  policy: Policy,
-  submission: Submission,
-  approval: Approval,
-  edit drawn: Ledger,
-) -> (io.Appender, Moment) {
-  log = policy.log_path()
-  is_limited = allowances.any_in_force(policy.clauses, approval.request)
+fn admit(candidate: Candidate, edit drawn: Ledger) -> (io.Appender, Moment) {
+  log = candidate.policy.log_path()
+  is_limited = candidate.has_allowance_in_force()
   turn = if is_limited { drawn.take_turn(log) } else { audit.take_turn(log) }
   now = Clock.now()
-  if allowance_refusal(policy, submission, approval, drawn, now) is some(refusal) {
-    log_refusal(turn, submission, refusal, now)
+  if candidate.allowance_refusal(drawn, now) is some(refusal) {
+    log_refusal(turn, candidate.submission, refusal, now)
     fail refusal
   }
 
@@ -436,14 +349,8 @@ fn handling_signals<E>(work: fn() -> u8 fails E) -> u8 {
   exit_code
 }
 
-fn launch(
-  policy: Policy,
-  submission: Submission,
-  approval: Approval,
-  edit drawn: Ledger,
-  streams: Relays,
-) -> u8 {
-  // These are its part of run_approved's claims.
+fn launch(candidate: Candidate, edit drawn: Ledger, streams: Relays) -> u8 {
+  // These are its part of run_candidate's claims.
   claim if succeeds {
     after allowances.find_refusal returned some(refusal) {
       result == 126 and any audit.append(_, record) returned _ { is_record_of(refusal, record) }
@@ -457,30 +364,30 @@ fn launch(
   // The requester may never read, so the ending's record doesn't wait for that.
   claim before Relays.finish(_) { audit.append.calls.size == 2 or audit.take_turn failed }
 
-  left = leftovers.watch() else return report(exit_failed, "the tool's processes can't be tracked")
-  log = policy.log_path()
+  left = leftovers.watch() else return report_failure("the tool's processes can't be tracked")
+  log = candidate.policy.log_path()
   id = audit.new_run_id()
   _mark = audit.mark_running(log, id)
-  draws = allowances.draws_for(policy.clauses, approval.request)
-  (turn, time) = admit(policy, submission, approval, edit drawn) catch Refusal(refusal) {
+  draws = allowances.draws_for(candidate.policy.clauses, candidate.request)
+  (turn, time) = admit(candidate, edit drawn) catch Refusal(refusal) {
     return report_refusal(refusal.clause, refusal.reason)
   }
 
-  record = Launch { time, id, request: submission, command: approval.command, draws }
+  record = Launch { time, id, request: candidate.submission, command: candidate.command, draws }
   audit.append(turn, :launch(record))
   drawn = Ledger()  // It may be large, and the tool may run for long.
 
-  ending = supervisor.run(policy, record.command, streams, left)
-    else return report(exit_failed, "the tool wasn't seen to end, so its launch stays unfinished")
+  ending = supervisor.run(candidate.policy, record.command, streams, left)
+    else return report_failure("the tool wasn't seen to end, so its launch stays unfinished")
   ended = Ended { time: Clock.now(), id, ending }
   tasks.uncanceled(forever, () => audit.append(audit.take_turn(log), :ending(ended))) catch e {
     _ = streams.finish()
-    return report(exit_failed, "the tool {ending.description()}, but that wasn't logged: {e}")
+    return report_failure("the tool {ending.description()}, but that wasn't logged: {e}")
   }
 
   is_output_whole = streams.finish()
   if not is_output_whole and ending is :exited(_) | :killed(_) {
-    return report(exit_failed, "the tool {ending.description()}, but some of its output was lost")
+    return report_failure("the tool {ending.description()}, but some of its output was lost")
   }
 
   report_ending(ending)
@@ -513,26 +420,4 @@ fn show_usage(policy_path: Path) -> u8 {
   drawn = waker.with_waker(() => ledger.load(policy.log_path()))
   for line in allowances.usage(policy.clauses, drawn.drawings, Clock.now()) { Console.print(line) }
   0
-}
-
-fn report_ending(ending: Ending) -> u8 {
-  exit_code = match ending {
-    :exited(code) => return u8(code)
-    :killed(signal) => u8(128 + signal)
-    :timed_out | :exited_late(_) | :killed_late(_) => exit_timed_out
-    :left_processes(_) | :interrupted => exit_failed
-    :start_failed(_) => exit_start_failed
-  }
-
-  report(exit_code, "the tool {ending.description()}")
-}
-
-fn report_refusal(clause: Str, reason: Str) -> u8 {
-  claim result == 126
-
-  report(exit_refused, "refused by clause {clause}: {reason}")
-}
-
-fn report(exit_code: u8, message: Str) -> u8 {
-  io.report(exit_code, "approved: {system.unquoted_line(message)}")
 }
