@@ -9,6 +9,7 @@ import server/scenarios {
   CommandResult, main_host, power_loss, read_file, run_command, set_disk_fault, start_command, wait,
   write_file,
 }
+import ./audit { Ended, Ending, Refused, Submission }
 
 const example: [u8] = embed "../examples/export.json"
 const march = "-f 2026-03-01 -t 2026-03-31"
@@ -301,7 +302,7 @@ test "a record names the user who ran the wrapper"
   Exec.register(waker_command[0], Script { steps: [:sleep(1h)] })
   Process.own_user = each(0, 1001)
   io.save("policy", tiny_policy.replace("/log", "/here/log"))
-  expect run_request("policy", ["-x"]) == 126
+  expect runs.run_request("policy", ["-x"]) == 126
   :refusal(refused) = json.decode<audit.Record>(io.read("log")) else panic("expected a refusal")
   expect refused.request.user == Process.own_user
 }
