@@ -173,12 +173,12 @@ fn Dates.period_objection(self, first: Date, last: Date) -> Text? {
 }
 
 fn Folders.objection(self, request: Request) -> Text? {
-  outside = first_misfit(request, @option, value => value is :path(path) and @enclose(path))
+  outside = first_misfit(request, @option, value => value is :path(path) and @accepts_place(path))
   if outside is some(misfit) {
     return "{misfit.description()} is outside the approved folders"
   }
 
-  odd = first_misfit(request, @option, value => value is :path(path) and @accept(path.kind))
+  odd = first_misfit(request, @option, value => value is :path(path) and @accepts_kind(path.kind))
   if odd is some(misfit) {
     wanted = if @allow_folders { "a regular file or a folder" } else { "a regular file" }
     return "{misfit.description()} isn't {wanted}"
@@ -190,20 +190,24 @@ fn Folders.objection(self, request: Request) -> Text? {
   "{exposed.description()} is in a folder that other users can change"
 }
 
-fn Folders.accept(self, kind: PathKind) -> Bool {
+fn Folders.accepts_kind(self, kind: PathKind) -> Bool {
   kind is :file or (kind is :folder and @allow_folders)
 }
 
-// A file that takes the place of an approved folder isn't in it.
-fn Folders.enclose(self, path: RealPath) -> Bool {
+// Whether a request's path may lead here. A file that takes the place of an approved folder isn't
+// in it.
+fn Folders.accepts_place(self, path: RealPath) -> Bool {
   @folders.any(
     folder => is_within(path.text, folder) and (path.text != folder or path.kind is :folder)
   )
 }
 
-pub fn Folders.contain(self, path: Str) -> Bool { @folders.any(folder => is_within(path, folder)) }
+// Whether the path begins with the names of an approved folder, whatever is or isn't on the disk.
+pub fn Folders.lists_prefix_of(self, path: Str) -> Bool {
+  @folders.any(folder => is_within(path, folder))
+}
 
-// Both are real paths, so comparing their text is enough.
+// This compares only text, so it says where a path leads only if that's a real path.
 fn is_within(path: Str, folder: Str) -> Bool {
   path.starts_with(folder) and (path.size == folder.size or path[folder.size] == '/')
 }

@@ -23,6 +23,8 @@ pub data Use { option: Size, text: Text = "" }
 
 pub fn is_operand(name: Str) -> Bool { not name.starts_with("-") }
 
+pub fn is_short_letter(byte: u8) -> Bool { byte.is_letter() or byte.is_digit() }
+
 pub fn Option.is_spelled(self, word: Str) -> Bool {
   @name == word or @aliases.any(alias => alias == word)
 }

@@ -1,16 +1,14 @@
 // A policy file. It's read strictly, since a misspelled name could turn a clause off unnoticed.
-import error
 import json { Json }
 import system
 import time
-import unix { Process }
 import ./clauses { Clause }
 import ./command_lines { is_well_described, leaves_options_open, spells_no_option }
-import ./options { Kind, Option, is_operand }
-import ./real_paths
+import ./options { Kind, Option, is_operand, is_short_letter }
 import ./refusals { StandingClause }
 import ./request_meaning { is_exact, value_of }
 import ./requests { is_exact_word }
+import ./steering
 
 pub data Policy is Json {
   command: CommandWords,  // the program, and any arguments that it always gets first
@@ -38,8 +36,7 @@ pub InvalidPolicy is Shown {
   fn text(self) -> Text { "invalid policy: {@reason}" }
 }
 
-// Reads the policy that was found at `path`. It mustn't approve a folder that holds anything which
-// later runs depend on, or a request could have the tool write over that.
+// Reads the policy that was found at `path`, and fails unless it's valid on this machine.
 pub fn load(source: [u8], path: Text) -> Policy {
   claim if succeeds { is_well_described(result.options) }
   claim if succeeds { leaves_options_open(result.options, result.command) }
@@ -49,54 +46,8 @@ pub fn load(source: [u8], path: Text) -> Policy {
   }
 
   policy = parse(source)
-  :ok(wrapper) = Process.program_path() else fail error.other("the wrapper's file can't be found")
-  for file in [path, policy.log, wrapper] { policy.check_outside(file, "the folder of {file}") }
-  for named in policy.command.flat_map(word => possible_paths(word)) {
-    file = real_paths.from_folder(policy.working_folder, named)
-    policy.check_tool_path(named, "the folder of {file}")
-  }
-
-  for name, value in policy.environment {
-    for part in value.split(':') {
-      if not part.starts_with("/") { continue }
-      policy.check_tool_path(part, "a folder that the variable {name} leads into")
-    }
-  }
-
+  steering.rule_out(policy, path)
   policy
-}
-
-// The tool starts in another folder than the wrapper, and so has another /proc/self/cwd.
-fn Policy.check_tool_path(self, path: Str, what: Str) {
-  @check_outside(real_paths.from_folder(@working_folder, path), what)
-  if "{path}/".strip_prefix("/proc/self/cwd/") is some(rest) {
-    @check_outside("{@working_folder}/{rest}", what)
-  }
-}
-
-// A path that only passes through an approved folder counts too, since a request could change what
-// it finds there.
-fn Policy.check_outside(self, path: Text, what: Str) {
-  places = real_paths.way_to(path) + [path]
-  for clause in @clauses {
-    :folders(rule) = clause.rule.value else continue
-    insist(not places.any(place => rule.contain(place)), "clause {clause.id} approves {what}")
-  }
-}
-
-// We can't tell which of the command's words name files, so any operand or value may.
-fn possible_paths(word: Str) -> List<Text> {
-  var paths = List<Text>()
-  if word.cut('=') is (_, some(value)) { paths.push(value) }
-  if not word.starts_with("-") { return paths + [word] }
-
-  // In -abFILE, the value may follow any of the letters.
-  for at in 2..word.size {
-    if not is_short_letter(word[at - 1]) { break }
-    paths.push(word[at..])
-  }
-
-  paths
 }
 
 fn parse(source: [u8]) -> Policy {
@@ -248,8 +199,6 @@ fn is_option_name(name: Str) -> Bool {
     else => false
   }
 }
-
-fn is_short_letter(byte: u8) -> Bool { byte.is_letter() or byte.is_digit() }
 
 fn is_operand_name(name: Str) -> Bool { name.get(0) is some('A'..='Z') }
 

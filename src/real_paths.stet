@@ -1,4 +1,9 @@
 // Finds out where a path really leads, by asking the file system.
+//
+// Links are followed in two ways, for two questions. A request's path is judged by where it ends,
+// so `follow` leaves all that it can to the system, and fails if the tool couldn't open the path.
+// A policy's path is judged by every name that it passes, even below a folder that's yet to be
+// made. The system doesn't tell us those, so `way_to` takes each step itself.
 import file_details
 import io
 import system
