@@ -1,7 +1,6 @@
 // Takes a candidate past its allowances, and then logs its launch, runs it and logs its ending.
 // The claims of runs.stet cover this code too.
 import io
-import sockets
 import tasks
 import ./allowances
 import ./audit { Ended, Launch, Refused, Submission }
@@ -12,10 +11,9 @@ import ./leftovers
 import ./messages { report_ending, report_failure, report_refusal }
 import ./refusals { Refusal }
 import ./relays { Relays }
-import ./supervisor { stop_signals }
+import ./stops
+import ./supervisor
 import ./waker
-
-const shutdown_time = 30s
 
 pub fn run_candidate(candidate: Candidate) -> u8 {
   // The allowances are judged for this policy, request and requester.
@@ -64,7 +62,7 @@ pub fn run_candidate(candidate: Candidate) -> u8 {
 
   inheritance.reset()
   waker.with_waker(() => relays.with_relays(streams => {
-    handling_signals(() => launch(candidate, edit drawn, streams))
+    stops.cancel_on_signal(() => launch(candidate, edit drawn, streams))
   }))
 }
 
@@ -94,13 +92,6 @@ pub spec fn is_record_of(refusal: Refusal, record: audit.Record) -> Bool {
   record is :refusal(refused)
     and refused.clause == refusal.clause
     and refused.reason == refusal.reason
-}
-
-// A request to stop cancels the work, which still has time to stop the tool and log that.
-fn handling_signals<E>(work: fn() -> u8 fails E) -> u8 {
-  (exit_code, received) = sockets.until_signal(stop_signals, shutdown_time, work)
-  if received is some(signal) { Signals.exit_with_signal(signal) }
-  exit_code
 }
 
 fn launch(candidate: Candidate, edit drawn: Ledger, streams: Relays) -> u8 {

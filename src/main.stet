@@ -1,6 +1,5 @@
 import cli
 import io
-import sockets
 import system
 import unix
 import ./allowances
@@ -14,7 +13,8 @@ import ./messages { exit_failed, report_failure, report_refusal }
 import ./policies
 import ./relays { Relays }
 import ./runs
-import ./supervisor { stop_signals }
+import ./stops
+import ./supervisor
 import ./waker
 
 // A tool is started only by supervisor.run.
@@ -90,11 +90,11 @@ fn main() -> u8 {
     :usage(policy) => show_usage(policy.path())
     // The tool still needs the helpers during its grace, so they ignore a request to stop.
     :wake => {
-      sockets.ignore_signals(stop_signals, waker.keep_parent_awake)
+      stops.ignore(waker.keep_parent_awake)
       0
     }
     :relay(stream) => {
-      is_whole = sockets.ignore_signals(stop_signals, () => relays.copy_input(stream))
+      is_whole = stops.ignore(() => relays.copy_input(stream))
       if is_whole { 0 } else { exit_failed }
     }
   } catch e {

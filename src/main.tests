@@ -2,6 +2,7 @@
 import exec { FakeExec, FakeStreams, Script, ScriptStep, Scripts }
 import file_details
 import json
+import sockets
 import system { Disks, FakeDisk }
 import tasks
 import unix { FakeProcess, SignalKind }

@@ -10,7 +10,12 @@ import net
 import tasks
 import unix { Stderr }
 
-pub type Stream = output | error
+// A relay passes on one stream, and says that it's ready on the other, which is a pipe to the
+// wrapper.
+pub table Stream | passed_on: exec.Stream | ready_on: exec.Stream {
+  output         | :output                | :error
+  error          | :error                 | :output
+}
 
 // There's no relay for errors if they go where the output does, which keeps the two in order.
 pub type Relays { output: Relay, errors: Relay? }
@@ -44,8 +49,8 @@ fn are_streams_joined() -> Bool {
   }
 }
 
-// Returns once the relay has said that it's ready, on the stream that it doesn't pass on. Until
-// then a signal could end it, and so the tool.
+// Returns once the relay has said that it's ready. Until then a signal could end it, and so the
+// tool.
 fn start(stream: Stream) -> Relay {
   // It starts nothing but this program's `relay`, which gets no part of a request.
   claim before exec.start(command, _) { command.equals(relay_command(stream)) }
@@ -64,7 +69,7 @@ fn start(stream: Stream) -> Relay {
   problem = error.other("the process that passes on the tool's {stream.name} couldn't start")
   :started(process) = exec.start(relay_command(stream), options) else fail problem
   pipe = Exec.stream(process, :input) else fail problem
-  answer = Exec.stream(process, if stream is :output { :error } else { :output }) else fail problem
+  answer = Exec.stream(process, stream.ready_on) else fail problem
   var said = List<u8>()
   if Net.read(answer, edit said, ready.size) is not :ok(_) or said != ready.bytes { fail problem }
   Relay { process, pipe }
@@ -100,14 +105,17 @@ fn Relay.finish(self) -> Bool {
 // A relay's own work. Returns whether all of its input was written. After a failed write it keeps
 // reading, so that the tool runs on.
 pub fn copy_input(stream: Stream) -> Bool {
-  if not write(if stream is :output { :error } else { :output }, ready) { return false }
+  if not write(stream.ready_on, ready) { return false }
 
   var is_whole = true
-  while io.read_stdin_chunk() is some(chunk) { is_whole = is_whole and write(stream, chunk) }
+  while io.read_stdin_chunk() is some(chunk) {
+    is_whole = is_whole and write(stream.passed_on, chunk)
+  }
+
   is_whole
 }
 
-fn write(stream: Stream, chunk: [u8]) -> Bool {
+fn write(stream: exec.Stream, chunk: [u8]) -> Bool {
   if stream is :error { return Stderr.write(chunk) is :done }
   io.write_stdout(chunk) catch _ { return false }
   true

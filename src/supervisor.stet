@@ -1,15 +1,13 @@
 // Runs an approved command, and sees it to its end.
 import exec
-import sockets
 import system
 import tasks
-import unix { FileInfo, ProcessControl, SignalKind }
+import unix { FileInfo, ProcessControl }
 import ./audit { Ending }
 import ./leftovers { Leftovers }
 import ./policies { Policy }
 import ./relays { Relays }
-
-pub const stop_signals: List<SignalKind> = [:int, :term, :hup, :quit]
+import ./stops
 
 // The time between SIGTERM and SIGKILL.
 const grace = 2s
@@ -93,17 +91,36 @@ pub fn run(policy: Policy, command: [Text], streams: Relays, left: Leftovers) ->
   claim before exec.stop(_, signal, time) { signal is :term and time == 2s }
   claim never uses Exec.signal except [exec.stop]
 
-  if tasks.is_canceled() { return :interrupted }
+  match start_and_wait(policy, command, streams) {
+    :called_off => :interrupted
+    :refused(reason) => :start_failed(reason)
+    :unknown => none
+    :interrupted(child) => stop(child, left, :interrupted)
+    :overdue(child) => stop(child, left, :timed_out)
+    :ended(child, deadline) => collect(child, left, deadline)
+  }
+}
+
+// How far the tool has got, once there's no more to wait for.
+type Progress =
+  | called_off             // The run was told to stop before its start was complete.
+  | refused(reason: Text)  // The system wouldn't start it.
+  | unknown                // Its start failed, but it may have run for a moment.
+  | interrupted(exec.Child)
+  | overdue(exec.Child)
+  | ended(exec.Child, deadline: MonotonicTime)
+
+// Waits until the tool ends, its time is up or the run is told to stop.
+fn start_and_wait(policy: Policy, command: [Text], streams: Relays) -> Progress {
+  if stops.is_requested() { return :called_off }
 
   _ = ProcessControl.umask(policy.umask_bits())
   FileInfo.forget_causes()
   deadline = Clock.monotonic() + policy.time_limit_seconds
-
-  // A signal that comes just before the tool's end may not have canceled us yet, but this sees it.
-  (outcome, received) = sockets.until_signal(stop_signals, forever, () => {
+  (outcome, is_told_to_stop) = stops.watch(() => {
     program = exec.any_program(command[0], command[1..])
 
-    // A start that's canceled wouldn't tell us whether the tool ran.
+    // A start that's canceled wouldn't tell us whether the tool ran, so a stop leaves it some time.
     started = as_cleanup(() => exec.start(program, start_options(policy, streams)))
     if started is :started(child) {
       _ = tasks.limit_waits(deadline - Clock.monotonic(), () => Exec.wait_without_reaping(child))
@@ -112,11 +129,18 @@ pub fn run(policy: Policy, command: [Text], streams: Relays, left: Leftovers) ->
     started
   })
 
-  match outcome {
-    :started(child) => finish(child, deadline, left, received is not none or tasks.is_canceled())
-    :not_runnable => :start_failed("it isn't a program")
-    :failed(:canceled) => :interrupted
-    :failed(reason) => :start_failed(try why_refused(reason))
+  match take outcome {
+    // Even if the tool has ended, it may have had the same signal.
+    :started(child) if is_told_to_stop => :interrupted(child)
+    // After a pause, the wait may time out although the tool has already run to its end.
+    :started(child) => if Exec.has_ended(child) { :ended(child, deadline) } else { :overdue(child) }
+    :not_runnable => :refused("it isn't a program")
+    :failed(:canceled) => :called_off
+    :failed(failure) => if why_refused(failure) is some(reason) {
+      :refused(reason)
+    } else {
+      :unknown
+    }
   }
 }
 
@@ -157,24 +181,18 @@ fn start_options(policy: Policy, streams: Relays) -> exec.Start {
   }
 }
 
-fn finish(
-  child: exec.Child,
-  deadline: MonotonicTime,
-  left: Leftovers,
-  is_interrupted: Bool,
-) -> Ending? {
-  // After a pause, the wait may time out although the tool has already run to its end. But a tool
-  // that ends as we're told to stop may have had the same signal.
-  if is_interrupted or not Exec.has_ended(child) {
-    ending: Ending = if is_interrupted { :interrupted } else { :timed_out }
-    end_of_grace = Clock.monotonic() + grace
-    stopped = exec.stop(child, :term, grace)
+// Stops the tool and all that it started. Returns `ending` if they were seen to end.
+fn stop(child: exec.Child, left: Leftovers, take ending: Ending) -> Ending? {
+  end_of_grace = Clock.monotonic() + grace
+  stopped = exec.stop(child, :term, grace)
 
-    // If it exited by itself just before our signal, that hasn't reached what it started.
-    _ = try left.kill(end_of_grace - Clock.monotonic())
-    return if stopped is :exited(_) | :killed(_) { ending } else { none }
-  }
+  // If it exited by itself just before our signal, that hasn't reached what it started.
+  _ = try left.kill(end_of_grace - Clock.monotonic())
+  if stopped is :exited(_) | :killed(_) { ending } else { none }
+}
 
+// Finds out how a tool ended by itself, and kills what it left running.
+fn collect(child: exec.Child, left: Leftovers, deadline: MonotonicTime) -> Ending? {
   left_processes = try left.kill()
   status = as_cleanup(() => exec.wait_for_end(child))
 
