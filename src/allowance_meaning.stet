@@ -2,7 +2,7 @@
 // call that code.
 import ./audit { Draw, Period }
 import ./clauses { Allowance, Clause }
-import ./ledger { Drawing }
+import ./ledgers { PastLaunch }
 import ./meaning { is_given, is_in_force }
 import ./requests { Request }
 
@@ -17,11 +17,11 @@ pub spec fn is_exceeded(
   clause: Clause,
   request: Request,
   requester: Int,
-  drawings: [Drawing],
+  launches: [PastLaunch],
   now: Moment,
 ) -> Bool {
   :allowance(rule) = clause.rule.value else return false
-  counted = drawings.filter(drawing => counts_against(requester, drawing, clause.id, rule, now))
+  counted = launches.filter(launch => counts_against(requester, launch, clause.id, rule, now))
   days = count_days(day => is_asked_for(day, rule, request) or was_taken(day, clause.id, counted))
   is_in_force(clause, request)
     and ((rule.from is some(from) and not is_given(from, request.arguments))
@@ -32,14 +32,14 @@ pub spec fn is_exceeded(
 
 pub spec fn counts_against(
   requester: Int,
-  drawing: Drawing,
+  launch: PastLaunch,
   id: Text,
   rule: Allowance,
   now: Moment,
 ) -> Bool {
-  (any draw in drawing.draws { draw.clause == id })
-    and now.micros() - drawing.time.micros() < rule.within_hours * micros_per_hour
-    and (rule.per is :everyone or drawing.requester == requester)
+  (any draw in launch.draws { draw.clause == id })
+    and now.micros() - launch.time.micros() < rule.within_hours * micros_per_hour
+    and (rule.per is :everyone or launch.requester == requester)
 }
 
 pub spec fn count_days(is_counted: fn(Int) -> Bool) -> Int {
@@ -60,11 +60,11 @@ pub spec fn is_end(option: Text, rule: Allowance) -> Bool {
   option == rule.from or option == rule.to
 }
 
-pub spec fn was_taken(day: Int, id: Text, drawings: [Drawing]) -> Bool {
-  any drawing in drawings { is_drawn(day, id, drawing.draws) }
+pub spec fn was_taken(day: Int, id: Text, launches: [PastLaunch]) -> Bool {
+  any launch in launches { is_in_draws(day, id, launch.draws) }
 }
 
-pub spec fn is_drawn(day: Int, id: Text, draws: [Draw]) -> Bool {
+pub spec fn is_in_draws(day: Int, id: Text, draws: [Draw]) -> Bool {
   any draw in draws {
     draw.clause == id and draw.period is some(period) and has_day(period, day)
   }

@@ -2,31 +2,31 @@
 import printf
 import time { Date }
 import ./allowance_meaning {
-  count_days, counts_against, end_of_days, first_day, has_day, is_asked_for, is_covered, is_drawn,
-  is_end, is_exceeded, was_taken,
+  count_days, counts_against, end_of_days, first_day, has_day, is_asked_for, is_covered,
+  is_in_draws, is_end, is_exceeded, was_taken,
 }
 import ./audit { Draw, Period }
 import ./clauses { Allowance, Clause }
-import ./ledger { Drawing }
+import ./ledgers { PastLaunch }
 import ./meaning { is_in_force }
 import ./refusals { Refusal }
 import ./requests { Argument, Request }
 
-pub fn any_in_force(policy: [Clause], request: Request) -> Bool {
-  policy.any(clause => clause.rule.value is :allowance(_) and clause.applies_to(request))
+pub fn any_in_force(clauses: [Clause], request: Request) -> Bool {
+  clauses.any(clause => clause.rule.value is :allowance(_) and clause.applies_to(request))
 }
 
 // There's one for each allowance that's in force.
-pub fn draws_for(policy: [Clause], request: Request) -> List<Draw> {
+pub fn draws_for(clauses: [Clause], request: Request) -> List<Draw> {
   // The launch will count for just the allowances, and the days, that it was judged by.
-  claim every clause in policy {
+  claim every clause in clauses {
     if clause.rule.value is :allowance(rule) and is_in_force(clause, request) {
       any draw in result { is_draw_for(draw, clause.id, rule, request) }
     }
   }
 
   claim every draw in result {
-    any clause in policy {
+    any clause in clauses {
       clause.rule.value is :allowance(rule)
         and is_in_force(clause, request)
         and is_draw_for(draw, clause.id, rule, request)
@@ -34,7 +34,7 @@ pub fn draws_for(policy: [Clause], request: Request) -> List<Draw> {
   }
 
   var draws = List<Draw>()
-  for clause in policy {
+  for clause in clauses {
     if clause.rule.value is :allowance(rule) and clause.applies_to(request) {
       draws.push(Draw { clause: clause.id, period: period_of(rule, request) })
     }
@@ -89,7 +89,7 @@ type Used { runs: Int = 0, periods: List<Period> = [] }
 fn Used.add(edit self, id: Text, draws: [Draw]) {
   claim @runs == old @runs + 1
   claim every day: Int {
-    is_covered(day, @periods) == (is_covered(day, old @periods) or is_drawn(day, id, draws))
+    is_covered(day, @periods) == (is_covered(day, old @periods) or is_in_draws(day, id, draws))
   }
 
   @runs += 1
@@ -99,8 +99,8 @@ fn Used.add(edit self, id: Text, draws: [Draw]) {
 }
 
 // A time in the future is 0 hours old or less.
-fn is_counted(drawing: Drawing, id: Text, rule: Allowance, now: Moment) -> Bool {
-  (now - drawing.time) / 1h < rule.within_hours and drawing.draws.any(draw => draw.clause == id)
+fn is_counted(launch: PastLaunch, id: Text, rule: Allowance, now: Moment) -> Bool {
+  (now - launch.time) / 1h < rule.within_hours and launch.draws.any(draw => draw.clause == id)
 }
 
 // Whose allowance a requester draws on. That's none if everyone shares it.
@@ -149,24 +149,24 @@ proof fn count_stretch(periods: [Period], start: Int, end: Int, are_covered: Boo
   if start < end { count_stretch(periods, start, end - 1, are_covered) }
 }
 
-// Names the first allowance that the request would break, after the launches in `drawings`.
+// Names the first allowance that the request would break, after the launches in `launches`.
 pub fn find_refusal(
-  policy: [Clause],
+  clauses: [Clause],
   request: Request,
   requester: Int,
-  drawings: [Drawing],
+  launches: [PastLaunch],
   now: Moment,
 ) -> Refusal? {
   claim (result is none)
-    == every clause in policy { not is_exceeded(clause, request, requester, drawings, now) }
+    == every clause in clauses { not is_exceeded(clause, request, requester, launches, now) }
   claim if result is some(refusal) {
-    any clause in policy {
-      clause.id == refusal.clause and is_exceeded(clause, request, requester, drawings, now)
+    any clause in clauses {
+      clause.id == refusal.clause and is_exceeded(clause, request, requester, launches, now)
     }
   }
 
-  for clause in policy {
-    if objection(clause, request, requester, drawings, now) is some(reason) {
+  for clause in clauses {
+    if objection(clause, request, requester, launches, now) is some(reason) {
       return Refusal { clause: clause.id, reason }
     }
   }
@@ -179,8 +179,8 @@ pub proof fn no_launch_goes_over(
   clause: Clause,
   rule: Allowance,
   request: Request,
-  earlier: [Drawing],
-  launch: Drawing,
+  earlier: [PastLaunch],
+  launch: PastLaunch,
 ) {
   require clause.rule.value == :allowance(rule) and is_in_force(clause, request)
   require not is_exceeded(clause, request, launch.requester, earlier, launch.time)
@@ -189,7 +189,7 @@ pub proof fn no_launch_goes_over(
   }
 
   spec counted = (earlier + [launch]).filter(
-    drawing => counts_against(launch.requester, drawing, clause.id, rule, launch.time)
+    each => counts_against(launch.requester, each, clause.id, rule, launch.time)
   )
   claim if rule.max_runs is some(most) { counted.size <= most }
   claim if rule.max_days is some(most) {
@@ -197,8 +197,8 @@ pub proof fn no_launch_goes_over(
   }
 }
 
-fn used_by(requester: Int, id: Text, rule: Allowance, drawings: [Drawing], now: Moment) -> Used {
-  spec counted = drawings.filter(drawing => counts_against(requester, drawing, id, rule, now))
+fn used_by(requester: Int, id: Text, rule: Allowance, launches: [PastLaunch], now: Moment) -> Used {
+  spec counted = launches.filter(launch => counts_against(requester, launch, id, rule, now))
   claim result.runs == counted.size
   claim every day: Int {
     is_covered(day, result.periods) == was_taken(day, id, counted)
@@ -206,9 +206,9 @@ fn used_by(requester: Int, id: Text, rule: Allowance, drawings: [Drawing], now: 
 
   account = account_of(requester, rule)
   var used = Used {}
-  for drawing in drawings {
-    if account_of(drawing.requester, rule) == account and is_counted(drawing, id, rule, now) {
-      used.add(id, drawing.draws)
+  for launch in launches {
+    if account_of(launch.requester, rule) == account and is_counted(launch, id, rule, now) {
+      used.add(id, launch.draws)
     }
   }
 
@@ -219,10 +219,10 @@ fn objection(
   clause: Clause,
   request: Request,
   requester: Int,
-  drawings: [Drawing],
+  launches: [PastLaunch],
   now: Moment,
 ) -> Text? {
-  claim (result is not none) == is_exceeded(clause, request, requester, drawings, now)
+  claim (result is not none) == is_exceeded(clause, request, requester, launches, now)
 
   :allowance(rule) = clause.rule.value else return none
   if not clause.applies_to(request) { return none }
@@ -231,7 +231,7 @@ fn objection(
   if rule.from is some(from) and not request.has(from) { return "{from} is required" }
   if rule.to is some(to) and not request.has(to) { return "{to} is required" }
 
-  used = used_by(requester, clause.id, rule, drawings, now)
+  used = used_by(requester, clause.id, rule, launches, now)
   if rule.max_runs is some(most) and used.runs >= most {
     return "{used.runs + 1} of {most} runs within {rule.within_hours} hours"
   }
@@ -243,15 +243,15 @@ fn objection(
 }
 
 // Has a line for each allowance and account with a launch that counts.
-pub fn usage(policy: [Clause], drawings: [Drawing], now: Moment) -> List<Text> {
+pub fn usage(clauses: [Clause], launches: [PastLaunch], now: Moment) -> List<Text> {
   var lines = List<Text>()
-  for clause in policy {
+  for clause in clauses {
     :allowance(rule) = clause.rule.value else continue
     var accounts = Map<Int?, Used>()
-    for drawing in drawings {
-      if not is_counted(drawing, clause.id, rule, now) { continue }
-      edit used = accounts.get_or_insert(account_of(drawing.requester, rule), Used {})
-      used.add(clause.id, drawing.draws)
+    for launch in launches {
+      if not is_counted(launch, clause.id, rule, now) { continue }
+      edit used = accounts.get_or_insert(account_of(launch.requester, rule), Used {})
+      used.add(clause.id, launch.draws)
     }
 
     id = printf.replace_control_chars(clause.id)

@@ -7,7 +7,7 @@ import ./allowances
 import ./audit { Submission }
 import ./command_lines { is_well_described, leaves_options_open, spells_no_option, texts_in }
 import ./decisions
-import ./ledger { Ledger }
+import ./ledgers { Ledger }
 import ./meaning
 import ./policies { Policy }
 import ./real_paths
@@ -96,6 +96,6 @@ pub fn Candidate.has_allowance_in_force(self) -> Bool {
   allowances.any_in_force(@policy.clauses, @request)
 }
 
-pub fn Candidate.allowance_refusal(self, drawn: Ledger, now: Moment) -> Refusal? {
-  allowances.find_refusal(@policy.clauses, @request, @submission.requester(), drawn.drawings, now)
+pub fn Candidate.allowance_refusal(self, ledger: Ledger, now: Moment) -> Refusal? {
+  allowances.find_refusal(@policy.clauses, @request, @submission.requester(), ledger.launches, now)
 }

@@ -11,8 +11,8 @@ const sample_clauses = [
 ]
 
 fn refused_by(line: Str) -> Text? {
-  policy = sample_clauses.map(clause => json.decode_strict<Clause>(clause))
-  find_refusal(policy, sample_request(line))?.clause
+  clauses = sample_clauses.map(clause => json.decode_strict<Clause>(clause))
+  find_refusal(clauses, sample_request(line))?.clause
 }
 
 test "a request is permitted if it's all approved and breaks nothing" {

@@ -6,7 +6,7 @@ import ./allowances
 import ./audit { Ended, Launch, Refused, Submission }
 import ./candidates { Candidate }
 import ./inheritance { Limit }
-import ./ledger { Ledger }
+import ./ledgers { Ledger }
 import ./leftovers
 import ./messages { report_ending, report_failure, report_refusal }
 import ./refusals { Refusal }
@@ -47,14 +47,14 @@ pub fn run_candidate(candidate: Candidate) -> u8 {
 
   // Like any refusal, one by an allowance doesn't depend on whether the tool could be started. So
   // they're judged before that's arranged, as well as in the turn that logs the launch.
-  var drawn = Ledger()
+  var ledger = Ledger()
   if candidate.has_allowance_in_force() {
     // The requester's limits could stop the reading of a long log, or the record of a refusal.
     for limit in Limit.all { _ = limit.try_set() }
     waker.with_waker(() => {
-      drawn = ledger.read_ahead(candidate.policy.log_path())
-      (turn, _) = admit(candidate, edit drawn)
-      drawn.pass(turn)
+      ledger = ledgers.read_ahead(candidate.policy.log_path())
+      (turn, _) = admit(candidate, edit ledger)
+      ledger.pass(turn)
     }) catch Refusal(refusal) {
       return report_refusal(refusal.clause, refusal.reason)
     }
@@ -62,18 +62,18 @@ pub fn run_candidate(candidate: Candidate) -> u8 {
 
   inheritance.reset()
   waker.with_waker(() => relays.with_relays(streams => {
-    stops.cancel_on_signal(() => launch(candidate, edit drawn, streams))
+    stops.cancel_on_signal(() => launch(candidate, edit ledger, streams))
   }))
 }
 
 // Returns a turn at the log, and a time in it at which the request is within its allowances.
 // Otherwise it logs the refusal in that turn, and fails with it.
-fn admit(candidate: Candidate, edit drawn: Ledger) -> (io.Appender, Moment) {
+fn admit(candidate: Candidate, edit ledger: Ledger) -> (io.Appender, Moment) {
   log = candidate.policy.log_path()
   is_limited = candidate.has_allowance_in_force()
-  turn = if is_limited { drawn.take_turn(log) } else { audit.take_turn(log) }
+  turn = if is_limited { ledger.take_turn(log) } else { audit.take_turn(log) }
   now = Clock.now()
-  if candidate.allowance_refusal(drawn, now) is some(refusal) {
+  if candidate.allowance_refusal(ledger, now) is some(refusal) {
     log_refusal(turn, candidate.submission, refusal, now)
     fail refusal
   }
@@ -94,7 +94,7 @@ pub spec fn is_record_of(refusal: Refusal, record: audit.Record) -> Bool {
     and refused.reason == refusal.reason
 }
 
-fn launch(candidate: Candidate, edit drawn: Ledger, streams: Relays) -> u8 {
+fn launch(candidate: Candidate, edit ledger: Ledger, streams: Relays) -> u8 {
   // These are its part of run_candidate's claims.
   claim if succeeds {
     after allowances.find_refusal returned some(refusal) {
@@ -114,13 +114,13 @@ fn launch(candidate: Candidate, edit drawn: Ledger, streams: Relays) -> u8 {
   id = audit.new_run_id()
   _mark = audit.mark_running(log, id)
   draws = allowances.draws_for(candidate.policy.clauses, candidate.request)
-  (turn, time) = admit(candidate, edit drawn) catch Refusal(refusal) {
+  (turn, time) = admit(candidate, edit ledger) catch Refusal(refusal) {
     return report_refusal(refusal.clause, refusal.reason)
   }
 
   record = Launch { time, id, request: candidate.submission, command: candidate.command, draws }
   audit.append(turn, :launch(record))
-  drawn = Ledger()  // It may be large, and the tool may run for long.
+  ledger = Ledger()  // It may be large, and the tool may run for long.
 
   ending = supervisor.run(candidate.policy, record.command, streams, left)
     else return report_failure("the tool wasn't seen to end, so its launch stays unfinished")

@@ -7,7 +7,7 @@ import ./audit
 import ./candidates { screen, submit }
 import ./display
 import ./history
-import ./ledger { Ledger }
+import ./ledgers { Ledger }
 import ./leftovers
 import ./messages { exit_failed, report_failure, report_refusal }
 import ./policies
@@ -109,12 +109,12 @@ fn check_request(policy_path: Path, words: [Text]) -> u8 {
   }
 
   if candidate.has_allowance_in_force() {
-    drawn = waker.with_waker(() => ledger.load(policy.log_path())) catch io.Error(e) {
+    ledger = waker.with_waker(() => ledgers.load(policy.log_path())) catch io.Error(e) {
       messages.warn("the log can't be read, so no earlier launch is counted: {e}")
       Ledger()
     }
 
-    if candidate.allowance_refusal(drawn, Clock.now()) is some(refusal) {
+    if candidate.allowance_refusal(ledger, Clock.now()) is some(refusal) {
       return report_refusal(refusal.clause, refusal.reason)
     }
   }
@@ -147,7 +147,7 @@ fn print_entries(entries: [history.Entry]) {
 
 fn show_usage(policy_path: Path) -> u8 {
   policy = policies.load(io.read(policy_path), io.real_path(policy_path))
-  drawn = waker.with_waker(() => ledger.load(policy.log_path()))
-  for line in allowances.usage(policy.clauses, drawn.drawings, Clock.now()) { Console.print(line) }
+  ledger = waker.with_waker(() => ledgers.load(policy.log_path()))
+  for line in allowances.usage(policy.clauses, ledger.launches, Clock.now()) { Console.print(line) }
   0
 }

@@ -584,8 +584,9 @@ test "a launch's record says what it draws, and is as it used to be if that's no
     expect run_command("run {names("03-01", "03-31")}").exit_code == 0
     expect run_command(run_march).exit_code == 0
 
-    [drawing, _, plain, _] = (read_file(log_file) else "").lines() else panic("expected two runs")
-    expect drawing.contains(
+    [with_draws, _, plain, _] =
+      (read_file(log_file) else "").lines() else panic("expected two runs")
+    expect with_draws.contains(
       `"draws":[{"clause":"8","period":{"first":"2026-03-01","last":"2026-03-31"}}]`
     )
     expect not plain.contains("draws")

@@ -6,9 +6,9 @@ import ./real_paths { RealPath }
 import ./requests { Argument, Request, Value }
 
 // This leaves the allowances aside.
-pub spec fn is_permitted(policy: [Clause], request: Request) -> Bool {
-  (every clause in policy { not is_broken(clause, request) })
-    and every argument in request.arguments { is_approved(argument, policy, request) }
+pub spec fn is_permitted(clauses: [Clause], request: Request) -> Bool {
+  (every clause in clauses { not is_broken(clause, request) })
+    and every argument in request.arguments { is_approved(argument, clauses, request) }
 }
 
 pub spec fn is_in_force(clause: Clause, request: Request) -> Bool {
@@ -19,8 +19,8 @@ pub spec fn is_in_force(clause: Clause, request: Request) -> Bool {
   }
 }
 
-pub spec fn is_approved(argument: Argument, policy: [Clause], request: Request) -> Bool {
-  any clause in policy {
+pub spec fn is_approved(argument: Argument, clauses: [Clause], request: Request) -> Bool {
+  any clause in clauses {
     is_in_force(clause, request) and approves(clause.rule.value, argument)
   }
 }
@@ -104,14 +104,14 @@ spec fn is_of_approved_kind(path: RealPath, rule: Folders) -> Bool {
   }
 }
 
-pub spec fn is_listed(value: Value, policy: [Clause]) -> Bool {
+pub spec fn is_listed(value: Value, clauses: [Clause]) -> Bool {
   match value {
-    :path(path) => any clause in policy {
+    :path(path) => any clause in clauses {
       clause.rule.value is :folders(folders)
         and is_inside(path, folders)
         and is_of_approved_kind(path, folders)
     }
-    :date(day) => any clause in policy {
+    :date(day) => any clause in clauses {
       clause.rule.value is :dates(dates)
         and any range in dates.ranges { range.first <= day <= range.last }
     }

@@ -6,7 +6,7 @@ import ./audit { Ended, Ending, Launch, Refused, Submission }
 type RunNumber = Int where 0 <= it <= 2
 
 type Step =
-  | launch(run: RunNumber, is_drawing: Bool)
+  | launch(run: RunNumber, has_draws: Bool)
   | ending(run: RunNumber, did_start: Bool)
   | refusal
   | torn
@@ -16,8 +16,8 @@ fn Step.line(self, position: Int) -> Text {
   time = Moment.epoch()
   request = Submission { user: position, words: [], policy: "", policy_sha256: "" }
   match self {
-    :launch(run, is_drawing) => {
-      draws: List<Draw> = if is_drawing { [Draw { clause: "8" }] } else { [] }
+    :launch(run, has_draws) => {
+      draws: List<Draw> = if has_draws { [Draw { clause: "8" }] } else { [] }
       json.encode(Record.launch(Launch { time, id: run.hex(15), request, command: [], draws }))
     }
     :ending(run, did_start) => {
@@ -34,7 +34,7 @@ fn Step.is_about(self, run: RunNumber) -> Bool {
 }
 
 fn Ledger.requesters(self) -> List<Int> {
-  @drawings.filter(drawing => not drawing.draws.is_empty()).map(drawing => drawing.requester)
+  @launches.filter(launch => not launch.draws.is_empty()).map(launch => launch.requester)
 }
 
 test "a launch keeps its draws unless its own ending says that it didn't start" (
@@ -53,7 +53,7 @@ test "a launch keeps its draws unless its own ending says that it didn't start" 
 
 test "a missing log is empty, and a last launch counts without its newline"
     with Fs, Disk, FileInfo, FileControl = FakeDisk.new() {
-  expect load(each<Path>("log", "folder/log")).drawings.is_empty() and not io.exists("log")
+  expect load(each<Path>("log", "folder/log")).launches.is_empty() and not io.exists("log")
   io.save("log", "{Step.torn.line(0)}\n{Step.launch(1, true).line(1)}")
   expect load("log").requesters() == [1]
 }
@@ -77,7 +77,7 @@ test "a later turn has just what the log then holds, whether it grew or was rota
   }
 
   _ = ledger.take_turn("log")
-  expect ledger.drawings == load("log").drawings
+  expect ledger.launches == load("log").launches
 }
 
 test "a log that's emptied while it's read ahead is read again"
@@ -90,7 +90,7 @@ test "a log that's emptied while it's read ahead is read again"
       () => {
         var ledger = read_ahead("log")
         turn = ledger.take_turn("log")
-        expect ledger.drawings.size == if turn.size == 0 { 0 } else { 3 }
+        expect ledger.launches.size == if turn.size == 0 { 0 } else { 3 }
       },
       () => {
         var turn = audit.take_turn("log")

@@ -5,10 +5,10 @@ import json
 import ./audit { Draw, Record, RunId }
 
 // A launch that drew on allowances. It has no draws left if its tool failed to start.
-pub data Drawing { time: Moment, requester: Int, draws: List<Draw> }
+pub data PastLaunch { time: Moment, requester: Int, draws: List<Draw> }
 
 pub type Ledger {
-  pub readonly drawings: List<Drawing> = [],
+  pub readonly launches: List<PastLaunch> = [],
   unpaired: Map<RunId, Size> = Map(),  // the position of each one that has no ending yet
   bookmark: io.Bookmark? = none,       // the log as it was when it had these
 }
@@ -62,13 +62,13 @@ fn Ledger.add(edit self, line: [u8]) {
   match take record {
     :launch(launch) if launch.draws.is_empty() => _ = @unpaired.swap_remove(launch.id)
     :launch(launch) => {
-      @unpaired[launch.id] = @drawings.size
+      @unpaired[launch.id] = @launches.size
       requester = launch.request.requester()
-      @drawings.push(Drawing { time: launch.time, requester, draws: launch.draws })
+      @launches.push(PastLaunch { time: launch.time, requester, draws: launch.draws })
     }
     :ending(ended) => {
       position = @unpaired.swap_remove(ended.id) else return
-      if ended.ending is :start_failed(_) { @drawings[position].draws.clear() }
+      if ended.ending is :start_failed(_) { @launches[position].draws.clear() }
     }
     :refusal(_) => {}
   }
