@@ -1,9 +1,10 @@
 // What an allowance means. The claims in allowances.stet compare the code with this, so it mustn't
 // call that code.
-import ./audit { Draw, Period }
+import ./audit { Draw }
 import ./clauses { Allowance, Clause }
 import ./ledgers { PastLaunch }
 import ./meaning { is_given, is_in_force }
+import ./periods { Period }
 import ./requests { Request }
 
 // The day numbers of all dates, from 0000-01-01 up to the day after 9999-12-31.

@@ -1,16 +1,16 @@
 // What a request draws on a policy's allowances, how much of them is used, and whether it fits.
 import printf
-import time { Date }
 import ./allowance_meaning {
   count_days, counts_against, end_of_days, first_day, has_day, is_asked_for, is_covered,
-  is_in_draws, is_end, is_exceeded, was_taken,
+  is_in_draws, is_exceeded, was_taken,
 }
-import ./audit { Draw, Period }
+import ./audit { Draw }
 import ./clauses { Allowance, Clause }
 import ./ledgers { PastLaunch }
 import ./meaning { is_in_force }
+import ./periods { Period, period_of }
 import ./refusals { Refusal }
-import ./requests { Argument, Request }
+import ./requests { Request }
 
 pub fn any_in_force(clauses: [Clause], request: Request) -> Bool {
   clauses.any(clause => clause.rule.value is :allowance(_) and clause.applies_to(request))
@@ -36,7 +36,7 @@ pub fn draws_for(clauses: [Clause], request: Request) -> List<Draw> {
   var draws = List<Draw>()
   for clause in clauses {
     if clause.rule.value is :allowance(rule) and clause.applies_to(request) {
-      draws.push(Draw { clause: clause.id, period: period_of(rule, request) })
+      draws.push(Draw { clause: clause.id, period: period_asked_for(rule, request) })
     }
   }
 
@@ -53,34 +53,10 @@ spec fn is_period_of(period: Period?, rule: Allowance, request: Request) -> Bool
   }
 }
 
-// It's from the earliest date to the latest, whichever of the two options gives them.
-fn period_of(rule: Allowance, request: Request) -> Period? {
+fn period_asked_for(rule: Allowance, request: Request) -> Period? {
   claim is_period_of(result, rule, request)
 
-  var found: Period? = none
-  for at, argument in request.arguments {
-    invariant is_span_of(found, rule, request.arguments[..at])
-
-    if (argument.name == rule.from or argument.name == rule.to) and argument.value is :date(day) {
-      so_far = found else Period { first: day, last: day }
-      found = Period { first: min(so_far.first, day), last: max(so_far.last, day) }
-    }
-  }
-
-  found
-}
-
-spec fn is_span_of(found: Period?, rule: Allowance, given: [Argument]) -> Bool {
-  (every each in given {
-    if is_end(each.name, rule) and each.value is :date(day) {
-      found is some(period) and period.first <= day <= period.last
-    }
-  })
-    and if found is some(period) {
-      (any each in given {
-        is_end(each.name, rule) and each.value == :date(period.first)
-      }) and any each in given { is_end(each.name, rule) and each.value == :date(period.last) }
-    }
+  period_of(request, rule.from, rule.to)
 }
 
 // What some launches have taken of one allowance.
@@ -237,7 +213,7 @@ fn objection(
   }
 
   most = try rule.max_days
-  period = period_of(rule, request) else panic("a policy's from and to are date options")
+  period = period_asked_for(rule, request) else panic("a policy's from and to are date options")
   days = days_in(used.periods + [period])
   if days > most { "{days} of {most} days within {rule.within_hours} hours" } else { none }
 }

@@ -1,5 +1,6 @@
 import format { Flat }
 import json
+import time { Date }
 import ./clauses { Rule, Sharing }
 import ./samples { sample_request }
 

@@ -2,8 +2,8 @@
 import io
 import json { Json }
 import system
-import time { Date }
 import unix { ProcessControl }
+import ./periods { Period }
 
 // It ties an ending to its launch. It's 15 hex digits, so that it also fits a file offset.
 pub type RunId = Text where it.size == 15 and it.parse_digits(16) is not none
@@ -30,7 +30,6 @@ pub Launch is Json { omits_defaults = true }
 
 // One run of the allowance with this id, and the days of a period if that allowance limits days.
 pub data Draw { clause: Text, period: Period? = none }
-pub data Period { first: Date, last: Date } where first <= last
 
 // Who asked for what, as they typed it, and under which policy.
 pub data Submission {

@@ -3,6 +3,7 @@ import format { Flat }
 import json { Json }
 import time { Date }
 import ./meaning
+import ./periods { Period, period_of }
 import ./real_paths { PathKind, RealPath }
 import ./requests { Argument, Request, Value }
 
@@ -29,6 +30,9 @@ pub data Numbers { option: Text, min: Int, max: Int }
 
 // `from` and `to` are the options that give a period's first and last days. They may be the same.
 pub data Dates { from: Text, to: Text, ranges: List<DateRange>, max_days: Int? = none }
+
+// A range as a policy writes it. Unlike a Period it may be backward, so that reading the policy can
+// report that with the clause's id.
 pub data DateRange { first: Date, last: Date }
 
 // With `shared`, the reviewers accept that other users can write in the folders. With
@@ -118,8 +122,10 @@ fn Dates.objection(self, request: Request) -> Text? {
   if not request.has(@from) { return "{@from} is required" }
   if not request.has(@to) { return "{@to} is required" }
 
-  (some(starts), some(ends)) = (extremes(request, @from), extremes(request, @to))
-    else return "{@from} and {@to} have to be dates"
+  (some(starts), some(ends)) = (
+    period_if_all_dates(request, @from),
+    period_if_all_dates(request, @to),
+  ) else return "{@from} and {@to} have to be dates"
   if @from != @to and starts.last > ends.first {
     return "{starts.last} to {ends.first} ends before it begins"
   }
@@ -128,34 +134,13 @@ fn Dates.objection(self, request: Request) -> Text? {
 }
 
 // An option's earliest and latest dates, or none if it has no value or one that isn't a date.
-fn extremes(request: Request, option: Str) -> DateRange? {
-  spec given = request.arguments
+fn period_if_all_dates(request: Request, option: Text) -> Period? {
   claim (result is not none)
     == (request.has(option)
-      and every each in given { each.name != option or each.value is :date(_) })
-  claim if result is some(range) { are_extremes(range, given, option) }
+      and every each in request.arguments { each.name != option or each.value is :date(_) })
 
-  var found: DateRange? = none
-  for argument in request.arguments {
-    if argument.name != option { continue }
-    :date(day) = argument.value else return none
-    so_far = found else DateRange { first: day, last: day }
-    found = DateRange { first: min(so_far.first, day), last: max(so_far.last, day) }
-  }
-
-  found
-}
-
-spec fn are_extremes(range: DateRange, given: [Argument], option: Str) -> Bool {
-  (any each in given {
-    each.name == option and each.value is :date(day) and day == range.first
-  })
-    and (any each in given {
-      each.name == option and each.value is :date(day) and day == range.last
-    })
-    and every each in given {
-      each.name != option or (each.value is :date(day) and range.first <= day <= range.last)
-    }
+  has_other_kind = request.arguments.any(each => each.value is not :date(_) and each.name == option)
+  if has_other_kind { none } else { period_of(request, option) }
 }
 
 fn Dates.period_objection(self, first: Date, last: Date) -> Text? {
