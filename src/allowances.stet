@@ -1,16 +1,16 @@
 // What a request draws on a policy's allowances, how much of them is used, and whether it fits.
 import printf
-import ./allowance_meaning {
-  count_days, counts_against, end_of_days, first_day, has_day, is_asked_for, is_covered,
-  is_in_draws, is_exceeded, was_taken,
-}
 import ./audit { Draw }
 import ./clauses { Allowance, Clause }
 import ./ledgers { PastLaunch }
-import ./meaning { is_in_force }
 import ./periods { Period, period_of }
 import ./refusals { Refusal }
 import ./requests { Request }
+import ./spec/allowance_meaning {
+  count_days, counts_against, end_of_days, first_day, has_day, is_asked_for, is_covered,
+  is_in_draws, is_exceeded, was_taken,
+}
+import ./spec/clause_meaning { is_in_force }
 
 pub fn any_in_force(clauses: [Clause], request: Request) -> Bool {
   clauses.any(clause => clause.rule.value is :allowance(_) and clause.applies_to(request))

@@ -5,16 +5,17 @@ import sha256
 import unix { Process }
 import ./allowances
 import ./audit { Submission }
-import ./command_lines { is_well_described, leaves_options_open, spells_no_option, texts_in }
 import ./decisions
 import ./ledgers { Ledger }
-import ./meaning
 import ./policies { Policy }
 import ./real_paths
 import ./refusals { Refusal }
-import ./request_meaning { arguments_in, is_read_as }
 import ./requests { Request }
-import ./rewriting
+import ./spec/clause_meaning { is_permitted }
+import ./spec/command_line_meaning {
+  is_well_described, leaves_options_open, spells_no_option, texts_in,
+}
+import ./spec/request_meaning { arguments_in, is_read_as, words_for }
 
 // A request that has passed every clause but the allowances, which may still refuse it.
 pub data Candidate {
@@ -54,9 +55,9 @@ pub fn screen(policy: Policy, submission: Submission) -> Candidate {
   // The tool reads the words after the policy's command as just the request that was permitted.
   claim if succeeds {
     any decisions.find_refusal(_, judged) returned _ {
-      meaning.is_permitted(policy.clauses, judged)
+      is_permitted(policy.clauses, judged)
         and result.request == judged
-        and result.command == policy.command + rewriting.words_for(judged.arguments)
+        and result.command == policy.command + words_for(judged.arguments)
         and is_read_as(policy.options, result.command[policy.command.size..], judged.arguments)
     }
   }
@@ -76,7 +77,7 @@ pub fn screen(policy: Policy, submission: Submission) -> Candidate {
         arguments_in(policy.options, words, places) is none
       })
       or any decisions.find_refusal(_, judged) returned _ {
-        not meaning.is_permitted(policy.clauses, judged)
+        not is_permitted(policy.clauses, judged)
       }
   }
 

@@ -2,10 +2,10 @@
 import format { Flat }
 import json { Json }
 import time { Date }
-import ./meaning
 import ./periods { Period, period_of }
 import ./real_paths { PathKind, RealPath }
 import ./requests { Argument, Request, Value }
+import ./spec/clause_meaning
 
 pub data Clause is Json { id: Text, when: Condition? = none, rule: Flat<Rule> }
 
@@ -59,7 +59,7 @@ pub type Positive = Int where it > 0, "must be above 0"
 pub type Sharing = requester | everyone
 
 pub fn Clause.applies_to(self, request: Request) -> Bool {
-  claim result == meaning.is_in_force(self, request)
+  claim result == clause_meaning.is_in_force(self, request)
 
   condition = @when else return true
   request.arguments.any(argument => condition.is_met_by(argument))
@@ -74,7 +74,7 @@ fn Condition.is_met_by(self, argument: Argument) -> Bool {
 // Whether this rule, if it holds, is an approval of the argument. There's no approving any date or
 // any path at all.
 pub fn Rule.covers(self, argument: Argument) -> Bool {
-  claim result == meaning.approves(self, argument)
+  claim result == clause_meaning.approves(self, argument)
 
   match self {
     :allowed(rule) => rule.options.has(argument.name) and argument.value is not :date(_) | :path(_)
@@ -88,7 +88,7 @@ pub fn Rule.covers(self, argument: Argument) -> Bool {
 
 // Says how the request breaks this rule, or returns none if it doesn't.
 pub fn Rule.objection(self, request: Request) -> Text? {
-  claim (result is none) == meaning.holds(self, request.arguments)
+  claim (result is none) == clause_meaning.holds(self, request.arguments)
 
   match self {
     :allowed(_) => none
@@ -116,7 +116,7 @@ fn Choices.accepts(self, value: Value) -> Bool { value is :text(text) and @value
 fn Numbers.accepts(self, value: Value) -> Bool { value is :number(n) and @min <= n <= @max }
 
 fn Dates.objection(self, request: Request) -> Text? {
-  claim (result is none) == meaning.periods_fit(self, request.arguments)
+  claim (result is none) == clause_meaning.periods_fit(self, request.arguments)
 
   // Without one of its ends, the period would be whatever the tool chooses.
   if not request.has(@from) { return "{@from} is required" }
@@ -144,7 +144,7 @@ fn period_if_all_dates(request: Request, option: Text) -> Period? {
 }
 
 fn Dates.period_objection(self, first: Date, last: Date) -> Text? {
-  claim (result is none) == meaning.span_fits(self, first, last)
+  claim (result is none) == clause_meaning.span_fits(self, first, last)
 
   if not @ranges.any(range => range.first <= first and last <= range.last) {
     return "{first} to {last} isn't within an approved range"

@@ -1,8 +1,8 @@
 // Decides whether a policy's clauses permit a request.
 import ./clauses { Clause }
-import ./meaning { is_approved, is_broken, is_listed, is_permitted }
 import ./refusals { Refusal, StandingClause }
 import ./requests { Request }
+import ./spec/clause_meaning { is_approved, is_broken, is_listed, is_permitted }
 
 // Returns why the request is refused, or none if it's permitted. Of several broken clauses, it
 // names the first in the policy.

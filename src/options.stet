@@ -1,10 +1,11 @@
 // The description of a tool's options, and how a command line is split up by it. The rules are
 // those of getopt_long.
-import ./command_lines {
+import ./refusals { StandingClause }
+import ./proofs/spellings
+import ./spec/command_line_meaning {
   Reading, long_option, read_letters, read_long, read_operand, read_word, read_words, texts_in,
   unread,
 }
-import ./refusals { StandingClause }
 
 pub type Kind = flag | text | number | date | path
 
@@ -35,7 +36,7 @@ fn Option.is_abbreviated(self, word: Str) -> Bool {
 
 // Whether the word is --name, --name=value or -x..., for a name or an abbreviation of this option.
 pub fn Option.begins(self, word: Str) -> Bool {
-  claim result == command_lines.may_spell(word, self)
+  claim result == command_line_meaning.may_spell(word, self)
 
   if word.starts_with("--") { return @is_abbreviated(word.cut('=').0) }
   word.starts_with("-") and word.get(1) is some(0..=127) and @is_spelled(word[..2])
@@ -110,7 +111,7 @@ pub fn scan(options: [Option], words: [Text]) -> List<Use> {
   for at, word in words {
     invariant read_words(options, unread(options), words[..at]) == scanner.reading()
 
-    proof command_lines.read_in_two(options, unread(options), words[..at + 1], words[at + 1..])
+    proof spellings.read_in_two(options, unread(options), words[..at + 1], words[at + 1..])
     scanner.add(word)
   }
 

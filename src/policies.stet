@@ -3,12 +3,12 @@ import json { Json }
 import system
 import time
 import ./clauses { Clause }
-import ./command_lines { is_well_described, leaves_options_open, spells_no_option }
 import ./options { Kind, Option, is_operand, is_short_letter }
 import ./refusals { StandingClause }
-import ./request_meaning { is_exact, value_of }
 import ./requests { is_exact_word }
 import ./steering
+import ./spec/command_line_meaning { is_well_described, leaves_options_open, spells_no_option }
+import ./spec/request_meaning { is_exact, value_of }
 
 pub data Policy is Json {
   command: CommandWords,  // the program, and any arguments that it always gets first

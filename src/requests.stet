@@ -1,15 +1,16 @@
 // A request with its spelling taken away. The policy judges this form, and the tool is given it.
 import system
 import time { Date }
-import ./command_lines { is_well_described }
 import ./options { Option, Use, is_operand, scan, texts_by_option }
 import ./real_paths { RealPath, Unresolved }
 import ./refusals { Refusal, StandingClause }
-import ./request_meaning {
-  arguments_for, arguments_of, is_read_as, or_default, or_defaults, plain_text, value_of,
+import ./proofs/rewriting
+import ./proofs/well_formed
+import ./spec/command_line_meaning { is_well_described }
+import ./spec/request_meaning {
+  arguments_for, arguments_of, is_read_as, or_default, or_defaults, plain_text, value_of, word_for,
+  words_for,
 }
-import ./rewriting
-import ./well_formed
 
 pub type Value = flag | text(Text) | number(Int) | date(Date) | path(RealPath)
 
@@ -31,7 +32,7 @@ pub fn parse(
 ) -> Request {
   // Whatever is read can be written out again, so that the tool reads it the same way.
   claim if succeeds and is_well_described(description) {
-    is_read_as(description, rewriting.words_for(result.arguments), result.arguments)
+    is_read_as(description, words_for(result.arguments), result.arguments)
   }
 
   found = with_defaults(description, scan(description, words))
@@ -185,7 +186,7 @@ fn Value.spelling(self) -> Text {
 
 // A value is joined to its option, so that the tool can't take it for another option.
 fn Argument.word(self) -> Text {
-  claim result == rewriting.word_for(self)
+  claim result == word_for(self)
 
   if is_operand(@name) { return @value.spelling() }
   separator = if @name.starts_with("--") and @value is not :flag { "=" } else { "" }
@@ -194,7 +195,7 @@ fn Argument.word(self) -> Text {
 
 // The one way that this request is written for the tool.
 pub fn Request.words(self) -> List<Text> {
-  claim result == rewriting.words_for(@arguments)
+  claim result == words_for(@arguments)
 
   named = @arguments.filter(each => not is_operand(each.name)).map(each => each.word())
   operands = @arguments.filter(each => is_operand(each.name)).map(each => each.word())

@@ -1,13 +1,13 @@
-// What request a command line makes. The claims in requests.stet and main.stet compare the code
-// with this, so it mustn't call that code.
+// What request a command line makes, and how it's written for the tool. The claims in requests.stet
+// and candidates.stet compare the code with this, so it mustn't call that code.
 import system
 import time { Date, date_text, parsed_date }
-import ./command_lines { texts_in }
-import ./options { Kind, Option }
-import ./requests { Argument, Places, Value }
+import ../options { Kind, Option }
+import ../requests { Argument, Places, Value }
+import ./command_line_meaning { texts_in }
 
 // The request's arguments, or none if it can't be read. Since it goes only by each option's texts,
-// the spellings that spellings.stet proves alike make the same request.
+// the spellings that proofs/spellings.stet proves alike make the same request.
 pub spec fn arguments_in(options: [Option], words: [Text], places: Places) -> List<Argument>? {
   arguments_of(options, or_defaults(options, try texts_in(options, words)), places, options.size)
 }
@@ -89,5 +89,32 @@ pub spec fn plain_text(value: Value) -> Text {
     :number(number) => signed_decimal(number)
     :date(day) => date_text(day)
     :path(path) => path.text
+  }
+}
+
+pub spec fn words_for(arguments: [Argument]) -> List<Text> {
+  operands = operand_words(arguments)
+  if operands.is_empty() {
+    option_words(arguments)
+  } else {
+    option_words(arguments) + ["--"] + operands
+  }
+}
+
+pub spec fn option_words(arguments: [Argument]) -> List<Text> {
+  arguments.filter(each => each.name.starts_with("-")).map(each => word_for(each))
+}
+
+pub spec fn operand_words(arguments: [Argument]) -> List<Text> {
+  arguments.filter(each => not each.name.starts_with("-")).map(each => word_for(each))
+}
+
+pub spec fn word_for(argument: Argument) -> Text {
+  text = plain_text(argument.value)
+  if not argument.name.starts_with("-") { return text }
+  if argument.name.starts_with("--") and argument.value is not :flag {
+    argument.name + "=" + text
+  } else {
+    argument.name + text
   }
 }

@@ -1,9 +1,9 @@
 // Proofs of what a requester can count on when a policy has defaults.
-import ./command_lines { is_well_described, texts_in }
-import ./meaning { is_given }
-import ./options { Option }
-import ./request_meaning { arguments_for, arguments_in, arguments_of, or_defaults, value_of }
-import ./requests { Argument, Places }
+import ../options { Option }
+import ../requests { Argument, Places }
+import ../spec/clause_meaning { is_given }
+import ../spec/command_line_meaning { is_well_described, texts_in }
+import ../spec/request_meaning { arguments_for, arguments_in, arguments_of, or_defaults, value_of }
 import ./well_formed
 
 // An option that's typed has just the arguments that it would have if there were no default.

@@ -1,6 +1,6 @@
 // What a command line means to a tool that follows getopt_long. The claims in options.stet and
 // requests.stet compare the code with this, so it mustn't call that code.
-import ./options { Option }
+import ../options { Option }
 
 // How far a command line has been read. `texts` has each option's values as they were typed, at
 // that option's position in the description. A flag has an empty one for each use.
@@ -104,13 +104,6 @@ pub spec fn has_name_beginning(option: Option, start: [u8]) -> Bool {
 pub spec fn operand_from(options: [Option], from: Int) -> Int? {
   if not 0 <= from <= options.size { return none }
   from + try options[from..].find_where(option => not option.name.starts_with("-"))
-}
-
-pub proof fn read_in_two(options: [Option], start: Reading, first: [Text], second: [Text]) {
-  claim read_words(options, start, first + second) == match read_words(options, start, first) {
-    some(midway) => read_words(options, midway, second)
-    none => none
-  }
 }
 
 // Whether the tool still looks for options after a policy's fixed words. Some of those may be for

@@ -1,12 +1,12 @@
 // Proofs that the ways to spell a request all mean the same. Those with a `head` and a `tail` are
 // about some words in the middle of any command line.
-import ./command_lines {
+import ../options { Option }
+import ../requests { Places, Value }
+import ../spec/command_line_meaning {
   Reading, has_name, has_name_beginning, is_long_name, is_short_name, is_well_described,
-  long_option, named_option, read_in_two, read_letters, read_word, read_words, texts_in, unread,
+  long_option, named_option, read_letters, read_word, read_words, texts_in, unread,
 }
-import ./options { Option }
-import ./request_meaning { arguments_for, arguments_in, arguments_of, or_defaults, value_of }
-import ./requests { Places, Value }
+import ../spec/request_meaning { arguments_for, arguments_in, arguments_of, or_defaults, value_of }
 
 // Whether these words give the option at this position that value, which for a flag is empty.
 pub spec fn spells(options: [Option], words: [Text], at: Int, text: Str) -> Bool {
@@ -257,4 +257,11 @@ proof fn replace_words(
   claim texts_in(options, head + one + tail) == texts_in(options, head + other + tail)
 
   read_in_two(options, unread(options), head, other)
+}
+
+pub proof fn read_in_two(options: [Option], start: Reading, first: [Text], second: [Text]) {
+  claim read_words(options, start, first + second) == match read_words(options, start, first) {
+    some(midway) => read_words(options, midway, second)
+    none => none
+  }
 }

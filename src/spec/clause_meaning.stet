@@ -1,9 +1,9 @@
 // What a policy means. The claims in decisions.stet and clauses.stet compare the code with this, so
 // it mustn't call that code.
 import time { Date }
-import ./clauses { Clause, Dates, Folders, Rule }
-import ./real_paths { RealPath }
-import ./requests { Argument, Request, Value }
+import ../clauses { Clause, Dates, Folders, Rule }
+import ../real_paths { RealPath }
+import ../requests { Argument, Request, Value }
 
 // This leaves the allowances aside.
 pub spec fn is_permitted(clauses: [Clause], request: Request) -> Bool {

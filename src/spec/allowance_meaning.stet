@@ -1,11 +1,11 @@
 // What an allowance means. The claims in allowances.stet compare the code with this, so it mustn't
 // call that code.
-import ./audit { Draw }
-import ./clauses { Allowance, Clause }
-import ./ledgers { PastLaunch }
-import ./meaning { is_given, is_in_force }
-import ./periods { Period }
-import ./requests { Request }
+import ../audit { Draw }
+import ../clauses { Allowance, Clause }
+import ../ledgers { PastLaunch }
+import ../periods { Period }
+import ../requests { Request }
+import ./clause_meaning { is_given, is_in_force }
 
 // The day numbers of all dates, from 0000-01-01 up to the day after 9999-12-31.
 pub const first_day = -719_528

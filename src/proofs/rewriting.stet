@@ -1,38 +1,13 @@
 // A proof that the tool reads the rewritten words as the request that they were written from.
-import ./command_lines {
-  Reading, is_well_described, operand_from, read_in_two, read_word, read_words, unread,
+import ../options { Option }
+import ../requests { Argument }
+import ../spec/command_line_meaning {
+  Reading, is_well_described, operand_from, read_word, read_words, unread,
 }
-import ./options { Option }
-import ./request_meaning { is_read_as, plain_text, plain_texts }
-import ./requests { Argument }
-import ./spellings { spelling_is_read, spells }
-
-pub spec fn words_for(arguments: [Argument]) -> List<Text> {
-  operands = operand_words(arguments)
-  if operands.is_empty() {
-    option_words(arguments)
-  } else {
-    option_words(arguments) + ["--"] + operands
-  }
+import ../spec/request_meaning {
+  is_read_as, operand_words, option_words, plain_text, plain_texts, word_for, words_for,
 }
-
-spec fn option_words(arguments: [Argument]) -> List<Text> {
-  arguments.filter(each => each.name.starts_with("-")).map(each => word_for(each))
-}
-
-spec fn operand_words(arguments: [Argument]) -> List<Text> {
-  arguments.filter(each => not each.name.starts_with("-")).map(each => word_for(each))
-}
-
-pub spec fn word_for(argument: Argument) -> Text {
-  text = plain_text(argument.value)
-  if not argument.name.starts_with("-") { return text }
-  if argument.name.starts_with("--") and argument.value is not :flag {
-    argument.name + "=" + text
-  } else {
-    argument.name + text
-  }
-}
+import ./spellings { read_in_two, spelling_is_read, spells }
 
 // Whether there's a command line that gives the tool these arguments.
 pub spec fn can_be_written(options: [Option], arguments: [Argument]) -> Bool {

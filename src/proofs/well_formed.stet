@@ -1,10 +1,10 @@
 // A proof that every request that's read from a command line can be written as one again.
-import ./command_lines {
+import ../options { Option }
+import ../requests { Argument, Places }
+import ../spec/command_line_meaning {
   Reading, is_well_described, operand_from, read_letters, read_word, read_words, texts_in, unread,
 }
-import ./options { Option }
-import ./request_meaning { arguments_for, arguments_in, arguments_of, or_defaults }
-import ./requests { Argument, Places }
+import ../spec/request_meaning { arguments_for, arguments_in, arguments_of, or_defaults }
 import ./rewriting { can_be_written, fits, next_operand }
 
 pub proof fn requests_can_be_written(options: [Option], words: [Text], places: Places) {
@@ -73,7 +73,7 @@ proof fn letters_keep_order(options: [Option], reading: Reading, letters: Str) {
 
   if letters.get(0) is some(letter)
       and letter <= 127
-      and command_lines.named_option(options, ['-', letter]) is some(at) {
+      and command_line_meaning.named_option(options, ['-', letter]) is some(at) {
     letters_keep_order(options, reading.given(at, ""), letters[1..])
   }
 }
