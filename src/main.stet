@@ -77,7 +77,7 @@ type Action =
 
 Action is cli.Cli
 
-fn main() -> u8 {
+pub fn main() -> u8 {
   system.private_file_modes()
   action = cli.read<Action>("approved") catch e {
     return if cli.report(e) == 0 { 0 } else { exit_failed }
