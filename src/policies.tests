@@ -6,6 +6,12 @@ pub fn with_fixed_words(words: [Text], working_folder: Str = "/") -> List<u8> {
   example.replace(`["/opt/bank/export"]`, fields)
 }
 
+// Returns why a policy is invalid, or none if it isn't.
+fn problem_with(source: [u8]) -> Text? {
+  _ = parse(source) catch e { return e.reason }
+  none
+}
+
 test "the example is a policy" {
   policy = parse(example)
   expect policy.time_limit_seconds == 10m and policy.clauses.size == 9
@@ -40,14 +46,7 @@ test "a mistake in a policy is reported" {
     ("/srv/exports", "/srv/exports/", "must be a plain absolute path"),
     ("/srv/exports", "/srv/../etc", "must be a plain absolute path"),
   )
-  reason = {
-    _ = parse(example.replace(right, wrong))
-    ""
-  } catch e {
-    e.reason
-  }
-
-  expect reason.contains(message)
+  expect problem_with(example.replace(right, wrong)) is some(reason) and reason.contains(message)
 }
 
 test "a null doesn't turn a limit or a condition off" {
@@ -94,19 +93,10 @@ test "a null in place of any value makes a policy invalid, and the message says 
   expect missed.map(((_, field)) => field) == []
 }
 
-fn problem_with(source: [u8]) -> Text? {
-  _ = parse(source) catch e { return e.reason }
-  none
-}
-
 // Returns why the example is invalid with an allowance that has these fields, or none if it isn't.
 fn problem_with_allowance(fields: Str) -> Text? {
   clause = `{"id": "9", "rule": "allowance", ` + fields.replace("'", `"`) + "}"
-  _ = parse(example.replace(`"clauses": [`, `"clauses": [` + clause + ",")) catch e {
-    return e.reason
-  }
-
-  none
+  problem_with(example.replace(`"clauses": [`, `"clauses": [` + clause + ","))
 }
 
 test "an allowance limits runs, days or both, for each requester or for everyone" {
@@ -151,8 +141,7 @@ test "anything else in an allowance makes the policy invalid" {
 fn problem_with_default(name: Str, kind: Kind, default: Str) -> Text? {
   option = `{` + "'name': '{name}', 'kind': '{kind.name}', 'default': {default}".replace("'", `"`)
   last = `"--run-hook", "kind": "text"}`
-  _ = parse(example.replace(last, "{last}, {option}}")) catch e { return e.reason }
-  none
+  problem_with(example.replace(last, "{last}, {option}}"))
 }
 
 test "a default is written as it could be typed" {
