@@ -17,28 +17,20 @@ daily = {"rule": "allowance", "within_hours": 24}
 names = {"id": "8", "when": {"option": "--customer-names"}, "max_days": 100} | daily | period
 runs = {"id": "9", "max_runs": 3} | daily
 
-
-def case(line, exit_code, output="", error=""):
-    action, *words = line.split()
-    result = approved(action, "policy", *words)
-    expect((line, result.returncode, result.stdout), (line, exit_code, output))
-    assert error in result.stderr, result.stderr
-
-
-write_policy("", command=["/bin/echo"], options=options, clauses=[names, dates, allowed, runs])
+write_policy(["/bin/echo"], options=options, clauses=[names, dates, allowed, runs])
 printed = "--from=2026-{} --to=2026-{} --customer-names\n".format
 refused = "refused by clause {} within 24 hours".format
-case("run -c -f 2026-01-01 -t 2026-03-31", 0, printed("01-01", "03-31"))
-case("run -c -f 2026-04-01 -t 2026-06-30", 126, error=refused("8: 181 of 100 days"))
-case("run --cust -t2026-04-10 --sin 20260301", 0, printed("03-01", "04-10"))
-case("check -c -f 2026-04-11 -t 2026-04-11", 126, error=refused("8: 101 of 100 days"))
-case("run -f 2026-07-01 -t 2026-09-30", 0, "--from=2026-07-01 --to=2026-09-30\n")
-case("run -c -f 2026-01-01 -t 2026-01-31", 126, error=refused("9: 4 of 3 runs"))
-case("run -c -f 2026-01-01 -t 2026-12-31", 126, error="refused by clause 1:")
+expect_answer("run -c -f 2026-01-01 -t 2026-03-31", 0, printed("01-01", "03-31"))
+expect_answer("run -c -f 2026-04-01 -t 2026-06-30", 126, error=refused("8: 181 of 100 days"))
+expect_answer("run --cust -t2026-04-10 --sin 20260301", 0, printed("03-01", "04-10"))
+expect_answer("check -c -f 2026-04-11 -t 2026-04-11", 126, error=refused("8: 101 of 100 days"))
+expect_answer("run -f 2026-07-01 -t 2026-09-30", 0, "--from=2026-07-01 --to=2026-09-30\n")
+expect_answer("run -c -f 2026-01-01 -t 2026-01-31", 126, error=refused("9: 4 of 3 runs"))
+expect_answer("run -c -f 2026-01-01 -t 2026-12-31", 126, error="refused by clause 1:")
 
 team = names | {"max_days": 120, "max_runs": 5, "per": "everyone"}
-write_policy("", command=["/bin/echo"], options=options, clauses=[dates, allowed, team])
-case("usage", 0, "8 everyone: 2 of 5 runs, 100 of 120 days\n")
+write_policy(["/bin/echo"], options=options, clauses=[dates, allowed, team])
+expect_answer("usage", 0, "8 everyone: 2 of 5 runs, 100 of 120 days\n")
 
 # Rotating the log clears the allowances. Of many runs at once, just as many start as fit, and the
 # others are refused while those are still running.
@@ -65,7 +57,7 @@ while (exit_code := approved("run", "policy").returncode) == 0:
     pass
 expect(exit_code, 126)
 assert len(Path("started").read_text()) <= 20
-case("usage", 0, f"9 user {os.environ.get('SUDO_UID', os.getuid())}: 20 of 20 runs\n")
+expect_answer("usage", 0, f"9 user {os.environ.get('SUDO_UID', os.getuid())}: 20 of 20 runs\n")
 
 
 def lower_limits():
@@ -76,7 +68,7 @@ def lower_limits():
 # A million launches that all count, even for a requester with low soft limits.
 LOG.unlink()
 plenty = [dates, allowed, names | {"max_days": 301}, runs | {"max_runs": 1_000_001}]
-write_policy("", command=["/bin/true"], options=options, clauses=plenty)
+write_policy(["/bin/true"], options=options, clauses=plenty)
 request = "policy -c -f 2026-12-31 -t 2026-12-31".split()
 expect(approved("run", *request).returncode, 0)
 launch = records()[0]

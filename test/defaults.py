@@ -22,47 +22,40 @@ clauses = [
 
 def write_changed(changed_options, more_clauses=()):
     described = [{"name": name} | fields for name, fields in (options | changed_options).items()]
-    write_policy("", command=["/bin/echo"], options=described, clauses=[*clauses, *more_clauses])
-
-
-def case(line, exit_code, output="", error=""):
-    action, *words = line.split()
-    result = approved(action, "policy", *words)
-    expect((result.returncode, result.stdout), (exit_code, output))
-    assert error in result.stderr, result.stderr
+    write_policy(["/bin/echo"], options=described, clauses=[*clauses, *more_clauses])
 
 
 write_changed({})
 usual = "--from=2026-10-01 --to=2026-12-31 --format=csv --limit=1000"
-case("run -e -f 2026-10-01", 0, f"{usual} --region=eu --encrypt\n")
-case(
+expect_answer("run -e -f 2026-10-01", 0, f"{usual} --region=eu --encrypt\n")
+expect_answer(
     "run -n5 --form json -t 2026-10-31 -f 2026-10-01",
     0,
     "--from=2026-10-01 --to=2026-10-31 --format=json --limit=5 --region=eu\n",
 )
-case("check -r us -f 2026-10-01 --reg=uk", 0, f"/bin/echo {usual} --region=us --region=uk\n")
-case("run -f 2026-10-01 --format=", 126, error="refused by clause bad-value")
-case("run -f 2026-10-01 -n 0", 126, error="refused by clause 3")
+expect_answer("check -r us -f 2026-10-01 --reg=uk", 0, f"/bin/echo {usual} --region=us --region=uk\n")
+expect_answer("run -f 2026-10-01 --format=", 126, error="refused by clause bad-value")
+expect_answer("run -f 2026-10-01 -n 0", 126, error="refused by clause 3")
 
 write_changed({"--encrypt": options["--encrypt"] | {"default": "true"}})
-case("check -f 2026-10-01", 125, error="--encrypt")
+expect_answer("check -f 2026-10-01", 125, error="--encrypt")
 
 write_changed({"--to": options["--to"] | {"default": "2026-02-30"}})
-case("run -f 2026-01-01 -t 2026-01-31", 125, error="--to")
+expect_answer("run -f 2026-01-01 -t 2026-01-31", 125, error="--to")
 
 folders = {"id": "6", "rule": "folders", "option": "--output", "folders": ["/usr/share"]}
 write_changed({"--output": {"kind": "path", "default": "exports/latest.csv"}}, [folders])
-case("check -f 2026-10-01", 125, error="--output")
+expect_answer("check -f 2026-10-01", 125, error="--output")
 
 # A default path is judged by where it leads at the time of each request.
 latest = HERE / "latest"
 write_changed({"--output": {"kind": "path", "default": str(latest)}}, [folders])
 latest.symlink_to("/usr/share/no-such-export.csv")
-case("run -f 2026-10-01", 0, f"{usual} --region=eu --output=/usr/share/no-such-export.csv\n")
+expect_answer("run -f 2026-10-01", 0, f"{usual} --region=eu --output=/usr/share/no-such-export.csv\n")
 latest.unlink()
 latest.symlink_to("/etc/passwd")
-case("run -f 2026-10-01", 126, error="refused by clause 6: --output isn't an approved path\n")
+expect_answer("run -f 2026-10-01", 126, error="refused by clause 6: --output isn't an approved path\n")
 
 # This is near the kernel's limit on arguments.
 write_changed({})
-case("run -f 2026-10-01" + " -rus" * 80_000, 0, usual + " --region=us" * 80_000 + "\n")
+expect_answer("run -f 2026-10-01" + " -rus" * 80_000, 0, usual + " --region=us" * 80_000 + "\n")

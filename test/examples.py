@@ -15,11 +15,8 @@ other_clauses = [
 
 
 def case(line, exit_code, output="", error="", command=("/bin/echo",), **fields):
-    write_policy("", command=command, options=options, clauses=[folders | fields, *other_clauses])
-    action, *words = line.split()
-    result = approved(action, "policy", *words)
-    expect((line, result.returncode, result.stdout), (line, exit_code, output))
-    assert error in result.stderr, result.stderr
+    write_policy(command, options=options, clauses=[folders | fields, *other_clauses])
+    expect_answer(line, exit_code, output, error)
 
 
 script = "ulimit -n; ulimit -s; ulimit -f; echo warning >&2; exit 3"

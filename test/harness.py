@@ -1,6 +1,8 @@
 """What the scripts here share. Each runs the built program in an empty folder of its own."""
 import json
 import os
+import shlex
+import signal
 import subprocess
 import time
 from pathlib import Path
@@ -8,12 +10,18 @@ from pathlib import Path
 PROGRAM = os.environ["PROGRAM"]
 HERE = Path.cwd().resolve()
 LOG = HERE / "log"
+STOP_SIGNALS = [signal.SIGTERM, signal.SIGINT, signal.SIGHUP, signal.SIGQUIT]
+
+# A background job ignores some of these, and the wrappers that we start would inherit that.
+for _number in STOP_SIGNALS:
+    if signal.getsignal(_number) == signal.SIG_IGN:
+        signal.signal(_number, signal.SIG_DFL)
 
 
-def write_policy(script, **fields):
-    """Writes a policy whose tool is this shell script."""
+def write_policy(tool, **fields):
+    """Writes a policy for a tool, which is a shell script or the list of a command's words."""
     policy = {
-        "command": ["/bin/sh", "-c", script, "tool"],
+        "command": ["/bin/sh", "-c", tool, "tool"] if isinstance(tool, str) else tool,
         "working_folder": str(HERE),
         "environment": {"PATH": "/usr/bin:/bin"},
         "time_limit_seconds": 60,
@@ -28,8 +36,9 @@ def approved(*words, **options):
     return subprocess.run([PROGRAM, *words], capture_output=True, text=True, timeout=60, **options)
 
 
-def start(*words, **options):
-    return subprocess.Popen([PROGRAM, *words], stderr=subprocess.DEVNULL, **options)
+def start(*words, stderr=subprocess.DEVNULL, **options):
+    """Starts the program, with Popen's options. By default its errors are dropped."""
+    return subprocess.Popen([PROGRAM, *words], stderr=stderr, **options)
 
 
 def records():
@@ -38,6 +47,14 @@ def records():
 
 def expect(actual, expected):
     assert actual == expected, f"expected {expected!r:.500}, but got {actual!r:.500}"
+
+
+def expect_answer(line, exit_code, output="", error=""):
+    """Tries a line such as "run -n5" under the policy. `error` is a part of what it should say."""
+    action, *words = shlex.split(line)
+    result = approved(action, "policy", *words)
+    expect((result.returncode, result.stdout, line), (exit_code, output, line))
+    assert error in result.stderr, result.stderr
 
 
 def wait_until(condition):

@@ -47,7 +47,7 @@ for kind, name, standard, lower, higher in [
     (resource.RLIMIT_STACK, "stack", 8 << 20, 1 << 20, 16 << 20),
 ]:
     show = f"import resource; print(resource.getrlimit({kind})[0])"
-    write_policy("", command=[sys.executable, "-c", show])
+    write_policy([sys.executable, "-c", show])
     most = higher or UNLIMITED
     for soft, hard in [(lower, most), (lower, standard), (most, most), (lower, lower)]:
         result = run_after(limiting(kind, soft, hard))
@@ -70,7 +70,7 @@ def ignoring(number):
 # It does run with those that nohup, shells and interpreters ignore.
 USUAL = "HUP INT QUIT PIPE CHLD TSTP TTIN TTOU XFSZ".split()
 ALL_BITS = sum(1 << (number - 1) for number in signal.valid_signals())
-write_policy("", command=["/bin/grep", "-E", "^Sig(Ign|Blk)", "/proc/self/status"])
+write_policy(["/bin/grep", "-E", "^Sig(Ign|Blk)", "/proc/self/status"])
 for number in signal.valid_signals() - {signal.SIGKILL, signal.SIGSTOP}:
     name = f"RT{number - signal.SIGRTMIN}" if number >= signal.SIGRTMIN else number.name[3:]
     result = run_after(ignoring(number))

@@ -27,7 +27,7 @@ everything = {"name": "--all", "kind": "flag"}
 account = {"name": "ACCOUNT", "kind": "number", "repeats": True}
 numbers = {"id": "2", "rule": "numbers", "option": "ACCOUNT", "min": 1, "max": 1_000_000}
 more_numbers = numbers | {"id": "1", "when": {"option": "--all"}, "max": 10_000_000}
-write_policy("", command=["/bin/echo"], options=[everything, account], clauses=[more_numbers, numbers])
+write_policy(["/bin/echo"], options=[everything, account], clauses=[more_numbers, numbers])
 accounts = [str(n) for n in range(1, 100_001)]
 expect(quick_check(accounts).stdout.split(), ["/bin/echo", "--", *accounts])
 

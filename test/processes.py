@@ -8,11 +8,11 @@ from harness import *
 
 # The tool gets nothing from its caller.
 hostile = os.environ | {"BASH_ENV": "x", "TZ": "x", "STET_TREAT_AS_PRIVATE": "10.0.0.0/8"}
-write_policy("", command=["/usr/bin/env"], environment={"MODE": "a b"}, working_folder="/")
+write_policy(["/usr/bin/env"], environment={"MODE": "a b"}, working_folder="/")
 expect(approved("run", "policy", env=hostile).stdout, "MODE=a b\n")
 expect(LOG.stat().st_mode & 0o777, 0o600)
 
-write_policy("", command=["/usr/bin/env"], environment={"PATH": "/ours", "TZ": "UTC"})
+write_policy(["/usr/bin/env"], environment={"PATH": "/ours", "TZ": "UTC"})
 expect(approved("run", "policy", env=hostile).stdout, "PATH=/ours\nTZ=UTC\n")
 
 write_policy("pwd; umask; cat; ls /proc/$$/fd", working_folder="/usr", umask="027")
@@ -40,7 +40,7 @@ write_policy("exit 7")
 expect_ending(7, {"exited": 7})
 write_policy("kill -USR1 $$")
 expect_ending(138, {"killed": 10})
-write_policy("", command=["/no/such/tool"])
+write_policy(["/no/such/tool"])
 expect_ending(127, {"start_failed": "no such file or folder"})
 
 # A descendant can't get away by ignoring SIGTERM in a session of its own.
@@ -74,8 +74,8 @@ expect((result.returncode, result.stdout), (124, "cleaned up\n" * 2))
 # A signal to the wrapper stops the tool, and that's logged.
 SLEEP = "echo $$ > pid; exec sleep 50"
 write_policy(SLEEP)
-for number in [signal.SIGINT, signal.SIGTERM, signal.SIGHUP, signal.SIGQUIT]:
-    wrapper = start("run", "policy", preexec_fn=lambda: signal.signal(number, signal.SIG_DFL))
+for number in STOP_SIGNALS:
+    wrapper = start("run", "policy")
     tool = take_pid()
     wrapper.send_signal(number)
     expect(wrapper.wait(20), -number)

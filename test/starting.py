@@ -6,7 +6,7 @@ from harness import *
 
 TOOL = shutil.copy("/bin/echo", HERE / "tool")
 allowance = {"id": "8", "rule": "allowance", "within_hours": 24, "max_runs": 1}
-write_policy("", command=[str(TOOL), "exported"], clauses=[allowance])
+write_policy([str(TOOL), "exported"], clauses=[allowance])
 
 # The owner's example, in which the tool's file is open for writing.
 with open(TOOL, "a"):

@@ -10,9 +10,9 @@ output = {"name": "--output", "aliases": ["-o"], "kind": "path"}
 clause = {"id": "2b", "rule": "folders", "option": "--output", "shared": True}
 
 
-def write_approving(folder, **fields):
+def write_approving(folder, command=("/bin/echo",), **fields):
     clauses = [clause | {"folders": [str(folder)]}]
-    write_policy("", **{"command": ["/bin/echo"]} | fields, options=[output], clauses=clauses)
+    write_policy(command, options=[output], clauses=clauses, **fields)
 
 
 def expect_invalid(result, name):

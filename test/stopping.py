@@ -7,14 +7,6 @@ from contextlib import suppress
 from subprocess import PIPE
 from harness import *
 
-STOP_SIGNALS = [signal.SIGTERM, signal.SIGINT, signal.SIGHUP, signal.SIGQUIT]
-
-
-def start_stoppable(*words):
-    """A script's background jobs ignore some signals, so this script may have inherited that."""
-    restore = lambda: [signal.signal(number, signal.SIG_DFL) for number in STOP_SIGNALS]
-    return subprocess.Popen([PROGRAM, *words], stdout=PIPE, stderr=PIPE, preexec_fn=restore)
-
 
 def descendants_of(pid):
     return [each for child in children_of(pid) for each in [child, *descendants_of(child)]]
@@ -30,7 +22,7 @@ def send(number, pids):
 write_policy(
     'trap "sleep .3; echo cleaning; rm partial; exit" TERM; echo data > partial; sleep 9 & wait'
 )
-wrapper = start_stoppable("run", "policy")
+wrapper = start("run", "policy", stdout=PIPE, stderr=PIPE)
 wait_until(Path("partial").exists)
 time.sleep(0.3)
 send(signal.SIGTERM, [wrapper.pid, *children_of(wrapper.pid)])
@@ -40,7 +32,7 @@ expect((wrapper.returncode, records()[-1]["ending"]), (-signal.SIGTERM, "interru
 
 def stop(number, reach, is_suspended=False):
     """Signals a run and all its helpers, and sends SIGTERM to the tool's processes within `reach`."""
-    wrapper = start_stoppable("run", "policy")
+    wrapper = start("run", "policy", stdout=PIPE, stderr=PIPE)
     try:
         wait_until(Path("partial").exists)
         helpers = children_of(wrapper.pid)
@@ -90,7 +82,7 @@ for tool in [STUBBORN, f"({STUBBORN}); true", f"trap exit TERM; ({STUBBORN}) & w
 with open(LOG) as log:
     fcntl.flock(log, fcntl.LOCK_EX)
     for words in [["log", LOG], ["run", "policy", "--refused"]]:
-        wrapper = start_stoppable(*words)
+        wrapper = start(*words, stdout=PIPE, stderr=PIPE)
         wait_until(lambda: children_of(wrapper.pid))
         time.sleep(0.3)
         helpers = children_of(wrapper.pid)
