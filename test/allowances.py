@@ -1,5 +1,5 @@
 #!/usr/bin/env python3
-"""The owner's examples of allowances, and real runs that race, are killed or have low limits."""
+"""No run goes over an allowance, even if it's split up, races, is killed or has low limits."""
 import datetime
 import resource
 from harness import *
@@ -17,6 +17,7 @@ daily = {"rule": "allowance", "within_hours": 24}
 names = {"id": "8", "when": {"option": "--customer-names"}, "max_days": 100} | daily | period
 runs = {"id": "9", "max_runs": 3} | daily
 
+# Runs and days add up, a day counts once, and the other clauses are judged first.
 write_policy(["/bin/echo"], options=options, clauses=[names, dates, allowed, runs])
 printed = "--from=2026-{} --to=2026-{} --customer-names\n".format
 refused = "refused by clause {} within 24 hours".format
@@ -28,6 +29,7 @@ expect_answer("run -f 2026-07-01 -t 2026-09-30", 0, "--from=2026-07-01 --to=2026
 expect_answer("run -c -f 2026-01-01 -t 2026-01-31", 126, error=refused("9: 4 of 3 runs"))
 expect_answer("run -c -f 2026-01-01 -t 2026-12-31", 126, error="refused by clause 1:")
 
+# Those launches still count after the clause is edited.
 team = names | {"max_days": 120, "max_runs": 5, "per": "everyone"}
 write_policy(["/bin/echo"], options=options, clauses=[dates, allowed, team])
 expect_answer("usage", 0, "8 everyone: 2 of 5 runs, 100 of 120 days\n")

@@ -1,5 +1,5 @@
 #!/usr/bin/env python3
-"""The owner's examples of defaults, a default path that's moved, and a very long request."""
+"""An option that's left out gets its default, which is judged as if it had been typed."""
 from harness import *
 
 options = {
@@ -25,6 +25,7 @@ def write_changed(changed_options, more_clauses=()):
     write_policy(["/bin/echo"], options=described, clauses=[*clauses, *more_clauses])
 
 
+# A default fills a gap, and never replaces or joins a typed value, even one that's refused.
 write_changed({})
 usual = "--from=2026-10-01 --to=2026-12-31 --format=csv --limit=1000"
 expect_answer("run -e -f 2026-10-01", 0, f"{usual} --region=eu --encrypt\n")
@@ -33,10 +34,13 @@ expect_answer(
     0,
     "--from=2026-10-01 --to=2026-10-31 --format=json --limit=5 --region=eu\n",
 )
-expect_answer("check -r us -f 2026-10-01 --reg=uk", 0, f"/bin/echo {usual} --region=us --region=uk\n")
+expect_answer(
+    "check -r us -f 2026-10-01 --reg=uk", 0, f"/bin/echo {usual} --region=us --region=uk\n"
+)
 expect_answer("run -f 2026-10-01 --format=", 126, error="refused by clause bad-value")
 expect_answer("run -f 2026-10-01 -n 0", 126, error="refused by clause 3")
 
+# A policy is invalid if a default is a flag's, can't be read or is a relative path.
 write_changed({"--encrypt": options["--encrypt"] | {"default": "true"}})
 expect_answer("check -f 2026-10-01", 125, error="--encrypt")
 
@@ -51,7 +55,9 @@ expect_answer("check -f 2026-10-01", 125, error="--output")
 latest = HERE / "latest"
 write_changed({"--output": {"kind": "path", "default": str(latest)}}, [folders])
 latest.symlink_to("/usr/share/no-such-export.csv")
-expect_answer("run -f 2026-10-01", 0, f"{usual} --region=eu --output=/usr/share/no-such-export.csv\n")
+expect_answer(
+    "run -f 2026-10-01", 0, f"{usual} --region=eu --output=/usr/share/no-such-export.csv\n"
+)
 latest.unlink()
 latest.symlink_to("/etc/passwd")
 expect_answer("run -f 2026-10-01", 126, error="refused by clause 6: --output isn't an approved path\n")

@@ -4,6 +4,7 @@ import os
 import resource
 import signal
 import sys
+from export_policy import write_export_policy
 from harness import *
 
 UNLIMITED = resource.RLIM_INFINITY
@@ -18,6 +19,10 @@ def run_after(prepare, *words):
 def limiting(kind, soft, hard=UNLIMITED):
     return lambda: resource.setrlimit(kind, (soft, hard))
 
+
+# The tool starts with the standard limits, and its streams and exit code reach the requester.
+write_export_policy(["/bin/sh", "-c", "ulimit -n; ulimit -s; ulimit -f; echo warning >&2; exit 3"])
+expect_answer("run", 3, "1024\n8192\nunlimited\n", "warning")
 
 # A limit on file size cuts short neither the export nor the log.
 write_policy("head -c 100000 /dev/zero > export; exit 0")

@@ -22,7 +22,7 @@ expect(executed(*days), ["--", *days])
 shown = approved("log", LOG)
 expect((shown.returncode, shown.stdout.split()[-len(days):]), (0, days))
 
-# The owner's example of a clause whose condition a long request doesn't meet.
+# A clause whose condition isn't met doesn't make a long request slow.
 everything = {"name": "--all", "kind": "flag"}
 account = {"name": "ACCOUNT", "kind": "number", "repeats": True}
 numbers = {"id": "2", "rule": "numbers", "option": "ACCOUNT", "min": 1, "max": 1_000_000}

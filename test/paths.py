@@ -3,6 +3,7 @@
 import itertools
 import os
 import socket
+from export_policy import *
 from harness import *
 
 OUT = HERE / "out"
@@ -63,3 +64,15 @@ for extra, permitted in [({}, files), ({"allow_folders": True}, files + folders)
             expect((path, refused_by(path)), (path, verdict))
         for path in [f"{target}/", f"{target}/.", f"link{n}//", f"slash{n}", f"chain{n}"]:
             expect((path, refused_by(path)), (path, verdict if target in folders else "bad-path"))
+
+# A folder is approved by allow_folders and not by shared, and only if it exists.
+write_export_policy(clauses=[FOLDERS | {"shared": True}, FORMATS, ENCRYPTION])
+expect_answer("check -o /usr/share", 126, error="2b")
+write_export_policy(clauses=[FOLDERS | {"allow_folders": True}, FORMATS, ENCRYPTION])
+expect_answer("check -o /usr/share/", 0, "/bin/echo --output=/usr/share\n")
+expect_answer("check -o /usr/share/no-such-export/", 126, error="bad-path")
+
+# A refused run doesn't say where a path leads.
+write_export_policy()
+refusal = "refused by clause 2b: --output isn't an approved path"
+expect_answer("run -o /usr/share/../no-such-export.csv", 126, error=refusal)

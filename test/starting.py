@@ -8,7 +8,7 @@ TOOL = shutil.copy("/bin/echo", HERE / "tool")
 allowance = {"id": "8", "rule": "allowance", "within_hours": 24, "max_runs": 1}
 write_policy([str(TOOL), "exported"], clauses=[allowance])
 
-# The owner's example, in which the tool's file is open for writing.
+# A tool whose file is open for writing fails to start, which leaves the allowance's one run.
 with open(TOOL, "a"):
     expect([approved("run", "policy").returncode for _ in range(3)], [127] * 3)
 expect(approved("run", "policy").stdout, "exported\n")

@@ -20,7 +20,7 @@ def expect_invalid(result, name):
     assert "invalid policy: clause 2b " in result.stderr and name in result.stderr, result.stderr
 
 
-# The owner's examples.
+# No variable may lead into an approved folder, whichever command reads the policy.
 EXPORT = "/usr/share/no-such-export.csv"
 for name, value in [
     ("HOME", "/usr/share"),
@@ -30,6 +30,7 @@ for name, value in [
     for words in [["run", "policy", "-o", EXPORT], ["check", "policy"], ["usage", "policy"]]:
         expect_invalid(approved(*words), name)
 
+# One that's above or beside it is fine, and so is working in it.
 harmless = {"TZ": "UTC", "HOME": "/usr", "PATH": "/usr/bin:/usr/shared:/no/such/folder", "EMPTY": ""}
 write_approving("/usr/share", environment=harmless, working_folder="/usr/share")
 result = approved("run", "policy", "-o", EXPORT)

@@ -18,7 +18,7 @@ def send(number, pids):
             os.kill(pid, number)
 
 
-# The owner's example.
+# A tool can still print and clean up if the helpers get SIGTERM along with the wrapper.
 write_policy(
     'trap "sleep .3; echo cleaning; rm partial; exit" TERM; echo data > partial; sleep 9 & wait'
 )
