@@ -71,6 +71,13 @@ write_policy(f"({CLEAN_UP}) & {CLEAN_UP}", time_limit_seconds=2)
 result = approved("run", "policy")
 expect((result.returncode, result.stdout), (124, "cleaned up\n" * 2))
 
+# The requester gets all that the tool printed, and is told of a timeout or of leftovers.
+TIDY = "trap 'echo cleaning; exit 0' TERM; echo started; /bin/sleep 8 & wait"
+write_policy(TIDY, time_limit_seconds=2)
+expect_answer("run", 124, "started\ncleaning\n", "the tool timed out")
+write_policy("/bin/sleep 8 & echo done; exit 3")
+expect_answer("run", 125, "done\n", "the tool exited with 3, and left processes that were killed")
+
 # A signal to the wrapper stops the tool, and that's logged.
 SLEEP = "echo $$ > pid; exec sleep 50"
 write_policy(SLEEP)

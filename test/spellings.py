@@ -50,3 +50,22 @@ for _ in range(400):
         expect((words, meaning(arguments)), (words, meaning(words)))
 
 assert 100 < permitted < 300, permitted
+
+# A request is rewritten into one form, unless it's ambiguous or gives an option two values.
+options = [
+    {"name": "--format", "kind": "text"},
+    {"name": "--force", "aliases": ["-f"], "kind": "flag"},
+    {"name": "-n", "kind": "number"},
+    {"name": "ACCOUNT", "kind": "text", "repeats": True},
+]
+names = [option["name"] for option in options]
+write_policy(["/bin/echo"], options=options, clauses=[allow_all | {"options": names}])
+expect_answer(
+    "check 'a b' -fn+007 --form csv -n7 -- --force",
+    0,
+    '/bin/echo --format=csv --force -n7 -- "a b" --force\n',
+)
+ambiguous = "refused by clause ambiguous-option: --for could be --format or --force"
+expect_answer("run --for=csv", 126, error=ambiguous)
+conflicting = "refused by clause conflicting-values: -n has two different values"
+expect_answer("run -n7 -fn8", 126, error=conflicting)
