@@ -1,5 +1,8 @@
 # Notes
 
+README.md lists the [known faults and limits](README.md#known-faults-and-limits), which are the exceptions
+to these rules.
+
 ## Rules that must always hold
 1. Nothing runs unless the reviewers approved every argument, and no clause is broken. An allowance
    never permits what the policy would refuse without it.
