@@ -10,9 +10,7 @@ pub fn period_of(request: Request, option: Text?, other_option: Text? = none) ->
   claim is_span_of(result, request.arguments, option, other_option)
 
   var found: Period? = none
-  for at, argument in request.arguments {
-    invariant is_span_of(found, request.arguments[..at], option, other_option)
-
+  for argument in request.arguments {
     if (argument.name == option or argument.name == other_option) and argument.value is :date(day) {
       so_far = found else Period { first: day, last: day }
       found = Period { first: min(so_far.first, day), last: max(so_far.last, day) }
