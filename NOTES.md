@@ -48,6 +48,7 @@ These are the rules that neither SPEC.md nor README.md gives.
 - A relative path starts from the requester's folder. Only its last name may be missing. A link to
   nothing is judged by its target, and a file with a second hard link is refused.
 - If a path's default can't be resolved, the request is refused as `bad-path`, and the policy is still valid.
+- If a path is a folder, what's inside it isn't examined.
 - An approved folder's own path is refused unless there's a folder there, even with `allow_folders`.
 - Any operand or option's value in `command` counts as a file's name, starting from `working_folder`. So
   a command with a relative one can't work in an approved folder. Paths within a script aren't seen.
@@ -95,6 +96,7 @@ These are the rules that neither SPEC.md nor README.md gives.
 - A run with an allowance in force may note a checksum in the log's extended attribute `user.stet.log`.
 
 ### Allowances
+- A launch's time is read once it has its turn at the log.
 - A launch whose time is in the future counts. Whether its tool failed to start goes by the ending that
   `log` shows with it.
 - Earlier draws are judged by the limits, window and `per` of the policy at hand. Someone who is already
